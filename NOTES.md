@@ -1,0 +1,19 @@
+# Notes
+
+## Open questions about the spec
+- **Is a new entry under the old parent's key "its parent"?** Here it isn't. A parent is one
+  particular entry, so a deleted file never turns up in an unrelated folder that has the same name.
+  The caller can relocate it there.
+- **Which parcels does a purge by weight take?** Here it's strictly the oldest first. So one new
+  parcel that's over the limit by itself takes all the older ones with it, and then goes too. A
+  caller who'd rather keep them can purge that parcel first.
+
+## Rules that must always hold
+1. What I've removed never shows up in a lookup, and never stops me from using its key.
+2. Removing an entry puts it and all that's live under it in one parcel, and touches nothing else.
+3. Restoring a parcel brings back exactly what was removed with it. What I removed earlier stays in
+   the trash.
+4. Nothing that I add or restore overwrites a live entry, and a refusal changes nothing.
+5. A parcel goes back where it was if it can. It's only renamed or relocated if I asked for that.
+6. A purge takes whole parcels, only the ones that I asked for, and nothing that's live. Nothing
+   else ever destroys a value.
