@@ -1,11 +1,15 @@
 // The shape of a map: which entry is under which, and by what key. It holds no values.
+//
+// The live entries are the tree under `root`. A removal cuts a branch off, and that becomes a tree
+// of its own, which no lookup from the root can reach.
 import ./ids { EntryId, root }
 
 // Where an entry is. No two entries have the same place.
 pub data Place<K> { parent: EntryId, key: K }
 
 type Node<K: Key + Copy + Owned> {
-  place: Place<K>?,
+  place: Place<K>?,  // This is none at the top of a tree.
+  top: EntryId,      // Keeping this here lets a lookup tell in one step whether a node is live.
   depth: Size,
   children: Map<K, EntryId> = Map(),
 }
@@ -18,11 +22,13 @@ pub type Forest<K: Key + Copy + Owned> { nodes: Map<EntryId, Node<K>>, next_numb
     if node.place is some(place) {
       @nodes.get(place.parent) is some(parent)
         and parent.children.get(place.key) == id
+        and node.top == parent.top
         and node.depth == parent.depth + 1
     } else {
-      node.depth == 0
+      node.top == id and node.depth == 0
     }
   }
+  claim every _, node in @nodes { @nodes.get(node.top) is some(top) and top.place is none }
   // A node lists only its own children.
   claim every id, node in @nodes {
     every key, child_id in node.children {
@@ -32,11 +38,14 @@ pub type Forest<K: Key + Copy + Owned> { nodes: Map<EntryId, Node<K>>, next_numb
 
 pub fn Forest.new() -> Forest<K> {
   var nodes = Map<EntryId, Node<K>>()
-  nodes[root] = Node { place: none, depth: 0 }
+  nodes[root] = Node { place: none, top: root, depth: 0 }
   Forest { nodes, next_number: 1 }
 }
 
 pub fn Forest.has(self, id: EntryId) -> Bool { @nodes.has(id) }
+
+// Returns the top of the tree that a node is in.
+pub fn Forest.top_of(self, id: EntryId) -> EntryId? { (try @nodes.get(id)).top }
 
 pub fn Forest.place_of(self, id: EntryId) -> read Place<K>? { try (try @nodes.get(id)).place }
 
@@ -46,6 +55,11 @@ pub fn Forest.child(self, parent: EntryId, key: read K) -> EntryId? {
 
 pub fn Forest.children(self, parent: EntryId) -> List<EntryId> {
   require @has(parent)
+  claim every id: EntryId {
+    result.has(id) == (@place_of(id) is some(place) and place.parent == parent)
+  }
+
+  claim has_no_repeats(result)
 
   @nodes[parent].children.values()
 }
@@ -75,7 +89,140 @@ pub fn Forest.add(edit self, take place: Place<K>) -> EntryId {
   @next_number += 1
   edit parent = @nodes[place.parent]
   parent.children[place.key] = id
-  depth = parent.depth + 1
-  @nodes[id] = Node { place, depth }
+  node = Node { place, top: parent.top, depth: parent.depth + 1 }
+  @nodes[id] = node
   id
+}
+
+// Returns a node and everything under it, with each parent before its children. It's a loop so that
+// no depth of nesting can overflow the stack.
+pub fn Forest.branch(self, start: EntryId) -> List<EntryId> {
+  require @has(start)
+  claim every id: EntryId { result.has(id) == @is_within(id, start) }
+  claim has_no_repeats(result)
+
+  var found: List<EntryId> = [start], done = 0
+  while done < found.size {
+    invariant 0 <= done <= found.size and has_no_repeats(found)
+    invariant every id in found { @has(id) and @nodes[id].depth >= @nodes[start].depth }
+    invariant every id: EntryId {
+      found.has(id)
+        == (id == start or (@place_of(id) is some(place) and found[..done].has(place.parent)))
+    }
+
+    found.append(@children(found[done]))
+    done += 1
+  }
+
+  prove every id: EntryId { found.has(id) == @is_within(id, start) } by {
+    @closed_set_is_branch(found, start, id)
+  }
+
+  found
+}
+
+// Cuts a branch off, to make a tree of its own, and returns its nodes.
+pub fn Forest.detach(edit self, start: EntryId) -> List<EntryId> {
+  require @place_of(start) is not none
+  claim every id: EntryId { result.has(id) == (old self).is_within(id, start) }
+  claim has_no_repeats(result)
+  claim every id: EntryId {
+    @top_of(id) == if (old self).is_within(id, start) { some(start) } else { (old self).top_of(id) }
+  }
+
+  claim @place_of(start) is none
+  claim every id: EntryId { id == start or @place_of(id) == (old self).place_of(id) }
+
+  branch = @branch(start)
+  depth = @nodes[start].depth
+  prove every id in branch {
+    @has(id) and @nodes[id].depth >= depth and @nodes[id].top == @nodes[start].top
+  } by {
+    @within_is_below(id, start)
+  }
+
+  place = @nodes[start].place.take() else panic("it was required to have a place")
+  @nodes[place.parent].children.swap_remove(place.key)
+  relabel(edit @nodes, branch, start, -depth)
+  branch
+}
+
+// Records that a branch is now in another tree, and is deeper there by some number of levels.
+fn relabel<K: Key + Copy + Owned>(
+  edit nodes: Map<EntryId, Node<K>>,
+  branch: [EntryId],
+  top: EntryId,
+  levels: Int,
+) {
+  proved require has_no_repeats(branch)
+  claim every id: EntryId { nodes.has(id) == (old nodes).has(id) }
+  claim every id, node in nodes {
+    is_relabeled(node, (old nodes)[id], branch.has(id), top, levels)
+  }
+
+  for at, id in branch {
+    invariant every each: EntryId { nodes.has(each) == (old nodes).has(each) }
+    invariant every each, node in nodes {
+      is_relabeled(node, (old nodes)[each], branch[..at].has(each), top, levels)
+    }
+
+    edit node = nodes[id]
+    node.top = top
+    node.depth += levels
+  }
+}
+
+// The claims above are written in terms of these definitions, which are never compiled.
+
+// Whether a node is `ancestor` itself, or is somewhere under it.
+pub spec fn Forest.is_within(self, id: EntryId, ancestor: EntryId) -> Bool {
+  decreases @depth_of(id)
+
+  @has(id)
+    and (id == ancestor or (@place_of(id) is some(place) and @is_within(place.parent, ancestor)))
+}
+
+spec fn Forest.depth_of(self, id: EntryId) -> Int { @nodes.get(id)?.depth else 0 }
+
+pub spec fn has_no_repeats(ids: [EntryId]) -> Bool {
+  every j in 0..ids.size {
+    every i in 0..j { ids[i] != ids[j] }
+  }
+}
+
+spec fn is_relabeled<K: Key + Copy + Owned>(
+  node: Node<K>,
+  was: Node<K>,
+  has_moved: Bool,
+  top: EntryId,
+  levels: Int,
+) -> Bool {
+  identical(node.place, was.place)
+    and identical(node.children, was.children)
+    and if has_moved {
+      node.top == top and node.depth == was.depth + levels
+    } else {
+      node.top == was.top and node.depth == was.depth
+    }
+}
+
+proof fn Forest.closed_set_is_branch(self, found: [EntryId], start: EntryId, id: EntryId) {
+  require @has(start)
+  require every each: EntryId {
+    found.has(each)
+      == (each == start or (@place_of(each) is some(place) and found.has(place.parent)))
+  }
+
+  claim found.has(id) == @is_within(id, start)
+  decreases @depth_of(id)
+
+  if @place_of(id) is some(place) { @closed_set_is_branch(found, start, place.parent) }
+}
+
+proof fn Forest.within_is_below(self, id: EntryId, ancestor: EntryId) {
+  require @is_within(id, ancestor)
+  claim @has(ancestor) and @top_of(id) == @top_of(ancestor) and @depth_of(id) >= @depth_of(ancestor)
+  decreases @depth_of(id)
+
+  if id != ancestor and @place_of(id) is some(place) { @within_is_below(place.parent, ancestor) }
 }

@@ -1,12 +1,16 @@
-// A map of nested entries, whose keys are unique within a parent.
+// A map of nested entries, whose keys are unique within a parent. Removing an entry moves it and
+// everything under it to the trash, as one parcel.
 
 pub module
 
+import ./bin { Bin }
 import ./forest { Forest }
 import ./ids
 
 pub type EntryId = ids.EntryId
+pub type ParcelId = ids.ParcelId
 pub type Place<K> = forest.Place<K>
+pub type Parcel<K> = bin.Parcel<K>
 
 // The parent of the top-level entries. It has no key or value, and can't be removed.
 pub const root: ids.EntryId = ids.root
@@ -26,16 +30,21 @@ pub Refusal is Shown {
 pub type TrashMap<K: Key + Copy + Owned, V: Owned> {
   forest: Forest<K>,
   values: Map<EntryId, V>,
-  pub readonly size: Size,
+  trash: Bin<K>,
+  pub readonly size: Size,  // How many entries are live.
 }
   claim every id: EntryId { @values.has(id) == (@forest.has(id) and id != root) }
+  // Every tree but the live one is a parcel.
+  claim every id: EntryId {
+    @trash.by_top.has(id) == (@forest.top_of(id) == id and id != root)
+  }
 
 pub fn TrashMap.new() -> TrashMap<K, V> {
-  TrashMap { forest: Forest.new(), values: Map(), size: 0 }
+  TrashMap { forest: Forest.new(), values: Map(), trash: Bin.new(), size: 0 }
 }
 
 // Whether an id is the root or a live entry.
-pub fn TrashMap.has(self, id: EntryId) -> Bool { @forest.has(id) }
+pub fn TrashMap.has(self, id: EntryId) -> Bool { @forest.top_of(id) == root }
 
 // Returns a live entry's value itself and not a copy, so "if edit map.get(id) is some(value)" can
 // change it in place.
@@ -100,6 +109,13 @@ pub fn TrashMap.insert(edit self, parent: EntryId, take key: K, take value: V) -
     @find(parent, old key) == result and identical(@get(result), some(old value))
   }
 
+  claim if succeeds {
+    not (old self).holds(result)
+      and every other: EntryId { other == result or @keeps_entry(old self, other) }
+  }
+
+  claim every parcel: ParcelId { @keeps_parcel(old self, parcel) }
+
   if @obstacle(parent, key) is some(refusal) { fail refusal }
   id = @forest.add(Place { parent, key })
   @values[id] = value
@@ -107,9 +123,81 @@ pub fn TrashMap.insert(edit self, parent: EntryId, take key: K, take value: V) -
   id
 }
 
+// Moves a live entry and everything under it to the trash, and returns that parcel. Returns none if
+// the entry isn't live, or is the root.
+pub fn TrashMap.remove(edit self, id: EntryId, now: Moment) -> ignorable ParcelId? {
+  claim (result is not none) == ((old self).has(id) and id != root)
+  claim if result is none { identical(self, old self) }
+  claim if result is some(parcel) {
+    every each: EntryId {
+      if (old self).is_within(each, id) {
+        @parcel_of(each) == parcel and not @has(each)
+      } else {
+        @keeps_entry(old self, each)
+      }
+    }
+  }
+
+  claim @keeps_values(old self)
+  claim every each: EntryId { each == id or @keeps_place(old self, each) }
+  claim if result is some(parcel) {
+    (old self).parcel(parcel) is none
+      and @parcel(parcel) is some(made)
+      and made.top == id
+      and made.removed_at == now
+      and (old self).is_at(id, made.origin.parent, made.origin.key)
+  }
+
+  claim every other: ParcelId { result == other or @keeps_parcel(old self, other) }
+
+  origin = copy try @place_of(id)
+  branch = @forest.detach(id)
+  @size -= branch.size
+  @trash.add(id, origin, now, branch.size)
+}
+
+// Describes a parcel, if it's still in the trash.
+pub fn TrashMap.parcel(self, id: ParcelId) -> read Parcel<K>? { @trash.parcels.get(id) }
+
+// Returns the parcel that an entry is in, or none if it isn't in the trash.
+pub fn TrashMap.parcel_of(self, id: EntryId) -> ParcelId? {
+  @trash.by_top.get(try @forest.top_of(id))
+}
+
 // The claims above are written in terms of these definitions, which are never compiled.
 
 // Whether an entry is live, and has this parent and key.
 pub spec fn TrashMap.is_at(self, id: EntryId, parent: EntryId, key: read K) -> Bool {
   @place_of(id) is some(place) and place.parent == parent and place.key == key
+}
+
+// Whether an entry is `ancestor` itself, or is somewhere under it.
+pub spec fn TrashMap.is_within(self, id: EntryId, ancestor: EntryId) -> Bool {
+  @forest.is_within(id, ancestor)
+}
+
+// Whether an entry is in the map at all, either live or in the trash.
+pub spec fn TrashMap.holds(self, id: EntryId) -> Bool { @forest.has(id) }
+
+// Whether an entry is as it was: live or in the same parcel, in the same place, with the same
+// value.
+pub spec fn TrashMap.keeps_entry(self, before: TrashMap<K, V>, id: EntryId) -> Bool {
+  @has(id) == before.has(id)
+    and @parcel_of(id) == before.parcel_of(id)
+    and @keeps_place(before, id)
+    and identical(@values.get(id), before.values.get(id))
+}
+
+// Whether an entry has the parent and key that it had, be that in the live tree or in a parcel.
+pub spec fn TrashMap.keeps_place(self, before: TrashMap<K, V>, id: EntryId) -> Bool {
+  @forest.place_of(id) == before.forest.place_of(id)
+}
+
+// Whether every entry has the value that it had, and none was added or destroyed.
+pub spec fn TrashMap.keeps_values(self, before: TrashMap<K, V>) -> Bool {
+  identical(@values, before.values)
+}
+
+pub spec fn TrashMap.keeps_parcel(self, before: TrashMap<K, V>, id: ParcelId) -> Bool {
+  identical(@parcel(id), before.parcel(id))
 }

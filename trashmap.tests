@@ -41,3 +41,65 @@ test "an id that was never given out finds nothing" {
   expect not files.has(unknown) and files.get(unknown) is none and files.path_of(unknown) is none
   expect files.insert(unknown, "a", 1) fails :no_such_parent
 }
+
+fn day(number: Int) -> Moment { Moment.epoch() + 24h * number }
+
+// Removes an entry that the test knows is live.
+fn remove_on(edit files: Files, id: EntryId, day_number: Int) -> ParcelId {
+  files.remove(id, day(day_number)) else panic("the entry should be live")
+}
+
+test "a removal hides an entry and everything under it from every lookup" {
+  var files = Files.new()
+  docs = files.insert(root, "docs", 1)
+  plan = files.insert(docs, "plan", 2)
+  draft = files.insert(plan, "draft", 3)
+  other = files.insert(root, "other", 4)
+  parcel = remove_on(edit files, docs, 5)
+
+  for id in [docs, plan, draft] {
+    expect not files.has(id) and files.get(id) is none and files.children(id) == []
+    expect files.place_of(id) is none and files.path_of(id) is none
+    expect files.parcel_of(id) == parcel
+  }
+
+  expect files.find(root, "docs") is none and files.find(docs, "plan") is none
+  expect files.children(root) == [other] and files.size == 1 and files.parcel_of(other) is none
+  expect files.parcel(parcel) is some(found)
+    and found.top == docs
+    and found.size == 3
+    and found.removed_at == day(5)
+    and found.origin == Place<Text> { parent: root, key: "docs" }
+}
+
+test "a trashed entry doesn't block its key, and can't be a parent" {
+  var files = Files.new()
+  first = files.insert(root, "a", 1)
+  files.remove(first, day(0))
+  second = files.insert(root, "a", 2)
+
+  expect second != first and files.find(root, "a") == second
+  expect files.insert(first, "b", 3) fails :no_such_parent
+}
+
+test "an earlier removal keeps its own parcel when its parent is removed" {
+  var files = Files.new()
+  docs = files.insert(root, "docs", 1)
+  plan = files.insert(docs, "plan", 2)
+  earlier = remove_on(edit files, plan, 0)
+  later = remove_on(edit files, docs, 1)
+
+  expect files.parcel_of(plan) == earlier and files.parcel_of(docs) == later
+  expect files.parcel(later)?.size == 1
+}
+
+test "only a live entry can be removed" {
+  var files = Files.new()
+  docs = files.insert(root, "docs", 1)
+  plan = files.insert(docs, "plan", 2)
+  files.remove(docs, day(0))
+
+  before = copy files
+  expect files.remove(each(root, docs, plan, EntryId { number: 99 }), day(1)) is none
+  expect files == before
+}

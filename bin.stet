@@ -1,0 +1,40 @@
+// The list of parcels in the trash. Their entries stay in the forest.
+import ./forest { Place }
+import ./ids { EntryId, ParcelId }
+
+// What one removal put in the trash.
+pub data Parcel<K> {
+  id: ParcelId,
+  top: EntryId,  // The entry that was removed. The others were under it.
+  origin: Place<K>,
+  removed_at: Moment,
+  size: Size,  // How many entries it has.
+}
+
+pub type Bin<K: Key + Copy + Owned> {
+  pub readonly parcels: Map<ParcelId, Parcel<K>>,
+  pub readonly by_top: Map<EntryId, ParcelId>,
+  next_number: Int,
+}
+  claim every id, parcel in @parcels {
+    parcel.id == id and id.number < @next_number and @by_top.get(parcel.top) == id
+  }
+  claim every top, id in @by_top { @parcels.get(id) is some(parcel) and parcel.top == top }
+
+pub fn Bin.new() -> Bin<K> { Bin { parcels: Map(), by_top: Map(), next_number: 1 } }
+
+pub fn Bin.add(
+  edit self,
+  top: EntryId,
+  take origin: Place<K>,
+  removed_at: Moment,
+  size: Size,
+) -> ParcelId {
+  proved require not @by_top.has(top)
+
+  id = ParcelId { number: @next_number }
+  @next_number += 1
+  @parcels[id] = Parcel { id, top, origin, removed_at, size }
+  @by_top[top] = id
+  id
+}
