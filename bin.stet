@@ -38,3 +38,9 @@ pub fn Bin.add(
   @by_top[top] = id
   id
 }
+
+pub fn Bin.remove(edit self, id: ParcelId) -> Parcel<K>? {
+  parcel = try @parcels.swap_remove(id)
+  @by_top.swap_remove(parcel.top)
+  parcel
+}

@@ -147,6 +147,34 @@ pub fn Forest.detach(edit self, start: EntryId) -> List<EntryId> {
   branch
 }
 
+// Hangs a whole tree under a node of another tree.
+pub fn Forest.attach(edit self, top: EntryId, take place: Place<K>) {
+  require @has(top) and @has(place.parent)
+  proved require top != root and @top_of(top) == top and @top_of(place.parent) != top
+  proved require @child(place.parent, place.key) is none
+  claim every id: EntryId {
+    @top_of(id)
+      == if (old self).top_of(id) == top {
+        (old self).top_of(old place.parent)
+      } else {
+        (old self).top_of(id)
+      }
+  }
+
+  claim @place_of(top) == old place
+  claim every id: EntryId { id == top or @place_of(id) == (old self).place_of(id) }
+
+  branch = @branch(top)
+  prove every id: EntryId { branch.has(id) == (@top_of(id) == top) } by { @tree_is_branch(id, top) }
+
+  edit parent = @nodes[place.parent]
+  parent.children[place.key] = top
+  new_top = parent.top
+  depth = parent.depth + 1
+  @nodes[top].place = place
+  relabel(edit @nodes, branch, new_top, depth)
+}
+
 // Records that a branch is now in another tree, and is deeper there by some number of levels.
 fn relabel<K: Key + Copy + Owned>(
   edit nodes: Map<EntryId, Node<K>>,
@@ -225,4 +253,12 @@ proof fn Forest.within_is_below(self, id: EntryId, ancestor: EntryId) {
   decreases @depth_of(id)
 
   if id != ancestor and @place_of(id) is some(place) { @within_is_below(place.parent, ancestor) }
+}
+
+proof fn Forest.tree_is_branch(self, id: EntryId, top: EntryId) {
+  require @top_of(top) == top
+  claim @is_within(id, top) == (@top_of(id) == top)
+  decreases @depth_of(id)
+
+  if @place_of(id) is some(place) { @tree_is_branch(place.parent, top) }
 }

@@ -1,5 +1,5 @@
 // A map of nested entries, whose keys are unique within a parent. Removing an entry moves it and
-// everything under it to the trash, as one parcel.
+// everything under it to the trash, as one parcel, which can be restored later.
 
 pub module
 
@@ -16,12 +16,18 @@ pub type Parcel<K> = bin.Parcel<K>
 pub const root: ids.EntryId = ids.root
 
 // Why a call was refused. A call that's refused changes nothing.
-pub type Refusal = no_such_parent | key_taken(EntryId)
+pub type Refusal =
+  | no_such_parcel             // It has been restored or purged, or it never existed.
+  | no_such_parent             // It has been purged, or it never existed.
+  | parent_in_trash(ParcelId)  // Restoring that parcel would bring the parent back.
+  | key_taken(EntryId)         // That live entry has the key.
 
 pub Refusal is Shown {
   fn text(self) -> Text {
     match self {
+      :no_such_parcel => "the parcel isn't in the trash"
       :no_such_parent => "the parent doesn't exist"
+      :parent_in_trash(parcel) => "the parent is in the trash, in parcel {parcel.number}"
       :key_taken(holder) => "entry {holder.number} already has that key"
     }
   }
@@ -94,8 +100,16 @@ pub fn TrashMap.children(self, parent: EntryId) -> List<EntryId> {
 
 // Returns the reason why nothing can be put under this parent and key, or none if something can.
 pub fn TrashMap.obstacle(self, parent: EntryId, key: read K) -> Refusal? {
-  claim (result is none) == (@has(parent) and @find(parent, key) is none)
+  claim (result is none) == @is_free(parent, key)
+  claim match result {
+    some(:key_taken(holder)) => @is_at(holder, parent, key)
+    some(:parent_in_trash(parcel)) => @parcel_of(parent) == parcel
+    some(:no_such_parent) => not @holds(parent)
+    some(:no_such_parcel) => false
+    none => true
+  }
 
+  if @parcel_of(parent) is some(parcel) { return :parent_in_trash(parcel) }
   if not @has(parent) { return :no_such_parent }
   :key_taken(try @find(parent, key))
 }
@@ -103,7 +117,7 @@ pub fn TrashMap.obstacle(self, parent: EntryId, key: read K) -> Refusal? {
 // Adds an entry, and returns an id that this map has never given out. It never replaces one.
 pub fn TrashMap.insert(edit self, parent: EntryId, take key: K, take value: V) -> ignorable EntryId
     fails Refusal {
-  claim succeeds == ((old self).has(parent) and (old self).find(parent, old key) is none)
+  claim succeeds == (old self).is_free(parent, old key)
   claim if fails { identical(self, old self) }
   claim if succeeds {
     @find(parent, old key) == result and identical(@get(result), some(old value))
@@ -164,11 +178,60 @@ pub fn TrashMap.parcel_of(self, id: EntryId) -> ParcelId? {
   @trash.by_top.get(try @forest.top_of(id))
 }
 
+// Puts a parcel back where it was, and returns its top entry. Its entries keep their ids.
+pub fn TrashMap.restore(edit self, id: ParcelId) -> ignorable EntryId fails Refusal {
+  origin = copy (@parcel(id) else fail Refusal.no_such_parcel).origin
+  @restore_to(id, origin.parent, origin.key)
+}
+
+// Restores a parcel under this parent and key, wherever it came from, and returns its top entry.
+pub fn TrashMap.restore_to(
+  edit self,
+  id: ParcelId,
+  parent: EntryId,
+  take key: K,
+) -> ignorable EntryId fails Refusal {
+  claim succeeds == ((old self).parcel(id) is not none and (old self).is_free(parent, old key))
+  claim if fails { identical(self, old self) }
+  claim if succeeds {
+    @is_at(result, parent, old key) and @has_restored(old self, id, result)
+  }
+
+  if @parcel(id) is none { fail :no_such_parcel }
+  if @obstacle(parent, key) is some(refusal) { fail refusal }
+  parcel = @trash.remove(id) else panic("the parcel was just found")
+  @forest.attach(parcel.top, Place { parent, key })
+  @size += parcel.size
+  parcel.top
+}
+
 // The claims above are written in terms of these definitions, which are never compiled.
 
 // Whether an entry is live, and has this parent and key.
 pub spec fn TrashMap.is_at(self, id: EntryId, parent: EntryId, key: read K) -> Bool {
   @place_of(id) is some(place) and place.parent == parent and place.key == key
+}
+
+// Whether a parent is live, and none of its live children has this key.
+pub spec fn TrashMap.is_free(self, parent: EntryId, key: read K) -> Bool {
+  @has(parent) and @find(parent, key) is none
+}
+
+// Whether one parcel's entries have come back, under its top entry as before, and that's all.
+pub spec fn TrashMap.has_restored(
+  self,
+  before: TrashMap<K, V>,
+  id: ParcelId,
+  top: EntryId,
+) -> Bool {
+  before.parcel(id)?.top == top
+    and @parcel(id) is none
+    and @keeps_values(before)
+    and (every each: EntryId {
+      if before.parcel_of(each) == id { @has(each) } else { @keeps_entry(before, each) }
+    })
+    and (every each: EntryId { each == top or @keeps_place(before, each) })
+    and every other: ParcelId { other == id or @keeps_parcel(before, other) }
 }
 
 // Whether an entry is `ancestor` itself, or is somewhere under it.

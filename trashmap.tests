@@ -75,11 +75,11 @@ test "a removal hides an entry and everything under it from every lookup" {
 test "a trashed entry doesn't block its key, and can't be a parent" {
   var files = Files.new()
   first = files.insert(root, "a", 1)
-  files.remove(first, day(0))
+  parcel = remove_on(edit files, first, 0)
   second = files.insert(root, "a", 2)
 
   expect second != first and files.find(root, "a") == second
-  expect files.insert(first, "b", 3) fails :no_such_parent
+  expect files.insert(first, "b", 3) fails :parent_in_trash(holder) and holder == parcel
 }
 
 test "an earlier removal keeps its own parcel when its parent is removed" {
@@ -102,4 +102,86 @@ test "only a live entry can be removed" {
   before = copy files
   expect files.remove(each(root, docs, plan, EntryId { number: 99 }), day(1)) is none
   expect files == before
+}
+
+test "a restore brings back what was removed with the parent, and not what was removed earlier" {
+  var files = Files.new()
+  docs = files.insert(root, "docs", 1)
+  plan = files.insert(docs, "plan", 2)
+  scrap = files.insert(docs, "scrap", 3)
+  earlier = remove_on(edit files, scrap, 0)
+  later = remove_on(edit files, docs, 0)
+
+  expect files.restore(earlier) fails :parent_in_trash(holder) and holder == later
+  expect files.restore(later) == docs
+  expect files.find_path(["docs", "plan"]) == plan and files.get(plan) == 2 and files.size == 2
+  expect files.children(docs) == [plan] and files.parcel_of(scrap) == earlier
+
+  expect files.restore(earlier) == scrap and files.path_of(scrap) == ["docs", "scrap"]
+}
+
+test "a restore never overwrites the entry that has reused its key" {
+  var files = Files.new()
+  first = files.insert(root, "a", 1)
+  parcel = remove_on(edit files, first, 0)
+  second = files.insert(root, "a", 2)
+
+  before = copy files
+  expect files.restore(parcel) fails :key_taken(holder) and holder == second
+  expect files == before
+
+  files.remove(second, day(1))
+  expect files.restore(parcel) == first and files.get(first) == 1
+}
+
+test "a new entry with the old parent's key isn't the parent" {
+  var files = Files.new()
+  docs = files.insert(root, "docs", 1)
+  plan = files.insert(docs, "plan", 2)
+  parcel = remove_on(edit files, plan, 0)
+  files.remove(docs, day(1))
+  files.insert(root, "docs", 3)
+
+  expect files.restore(parcel) fails :parent_in_trash(_)
+}
+
+test "a parcel follows a parent that was restored somewhere else" {
+  var files = Files.new()
+  archive = files.insert(root, "archive", 0)
+  docs = files.insert(root, "docs", 1)
+  plan = files.insert(docs, "plan", 2)
+  earlier = remove_on(edit files, plan, 0)
+  later = remove_on(edit files, docs, 1)
+
+  files.restore_to(later, archive, "2026")
+  files.restore(earlier)
+  expect files.path_of(plan) == ["archive", "2026", "plan"]
+}
+
+test "a parcel can't be restored inside itself" {
+  var files = Files.new()
+  docs = files.insert(root, "docs", 1)
+  plan = files.insert(docs, "plan", 2)
+  parcel = remove_on(edit files, docs, 0)
+
+  expect files.restore_to(parcel, each(docs, plan), "x") fails :parent_in_trash(_)
+}
+
+test "a parcel's id is used up by a restore, even if the entry is removed again" {
+  var files = Files.new()
+  id = files.insert(root, "a", 1)
+  first = remove_on(edit files, id, 0)
+  files.restore(first)
+  second = remove_on(edit files, id, 0)
+
+  expect files.restore(first) fails :no_such_parcel
+  expect files.parcel_of(id) == second
+}
+
+test "a refusal says what's in the way" {
+  expect "{Refusal.no_such_parcel}" == "the parcel isn't in the trash"
+  expect "{Refusal.no_such_parent}" == "the parent doesn't exist"
+  expect "{Refusal.parent_in_trash(ParcelId { number: 2 })}"
+    == "the parent is in the trash, in parcel 2"
+  expect "{Refusal.key_taken(EntryId { number: 3 })}" == "entry 3 already has that key"
 }
