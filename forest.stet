@@ -64,6 +64,12 @@ pub fn Forest.children(self, parent: EntryId) -> List<EntryId> {
   @nodes[parent].children.values()
 }
 
+pub fn Forest.child_count(self, parent: EntryId) -> Size {
+  require @has(parent)
+
+  @nodes[parent].children.size
+}
+
 // Returns the keys that lead down to a node.
 pub fn Forest.path_of(self, id: EntryId) -> List<K> {
   require @has(id)

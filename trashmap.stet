@@ -33,6 +33,20 @@ pub Refusal is Shown {
   }
 }
 
+// What a restore does if the parcel's parent is in the trash or has been purged.
+pub type IfParentGone = refuse | relocate(EntryId)
+
+// What a restore does if a live entry has the parcel's key. If that doesn't lead to a free place
+// either, the restore is refused.
+pub type IfKeyTaken<K> =
+  | refuse
+  | rename(K)
+  | rename_by(fn(K, Int) -> K)  // It's given the key and 1, 2, 3 and so on, until one is free.
+  | relocate(EntryId)
+
+// Makes "notes (2)" from "notes" and 2, for use as `:rename_by(numbered)`.
+pub fn numbered(key: Text, number: Int) -> Text { "{key} ({number})" }
+
 pub type TrashMap<K: Key + Copy + Owned, V: Owned> {
   forest: Forest<K>,
   values: Map<EntryId, V>,
@@ -178,10 +192,71 @@ pub fn TrashMap.parcel_of(self, id: EntryId) -> ParcelId? {
   @trash.by_top.get(try @forest.top_of(id))
 }
 
-// Puts a parcel back where it was, and returns its top entry. Its entries keep their ids.
-pub fn TrashMap.restore(edit self, id: ParcelId) -> ignorable EntryId fails Refusal {
-  origin = copy (@parcel(id) else fail Refusal.no_such_parcel).origin
-  @restore_to(id, origin.parent, origin.key)
+// Puts a parcel back, and returns its top entry. Its entries keep their ids. The parent is settled
+// first, and then the key is checked under that parent.
+pub fn TrashMap.restore(
+  edit self,
+  id: ParcelId,
+  if_parent_gone: IfParentGone = :refuse,
+  if_key_taken: IfKeyTaken<K> = :refuse,
+) -> ignorable EntryId fails Refusal {
+  claim if fails { identical(self, old self) }
+  claim if succeeds { @has_restored(old self, id, result) }
+  claim match (old self).parcel(id) {
+    none => fails
+    some(parcel) => {
+      place = (old self).destination(parcel.origin, if_parent_gone, if_key_taken)
+      if (old self).is_free(place.parent, place.key) {
+        succeeds and @is_at(result, place.parent, place.key)
+      } else {
+        fails
+      }
+    }
+  }
+
+  parcel = @parcel(id) else fail :no_such_parcel
+  place = @destination(parcel.origin, if_parent_gone, if_key_taken)
+  @restore_to(id, place.parent, place.key)
+}
+
+// Chooses where a parcel should go. `restore_to` checks the choice, and refuses a bad one.
+fn TrashMap.destination(
+  self,
+  origin: Place<K>,
+  if_parent_gone: IfParentGone,
+  if_key_taken: IfKeyTaken<K>,
+) -> Place<K> {
+  // A parcel only ends up somewhere else if it has to, and the caller asked for that.
+  claim if @is_free(origin.parent, origin.key) { result == origin }
+  claim result.key == origin.key or if_key_taken is :rename(_) | :rename_by(_)
+  claim result.parent == origin.parent
+    or (not @has(origin.parent) and if_parent_gone == :relocate(result.parent))
+    or (if_key_taken is :relocate(other) and result.parent == other)
+
+  parent = match if_parent_gone {
+    :relocate(other) if not @has(origin.parent) => other
+    :relocate(_) | :refuse => origin.parent
+  }
+
+  key = origin.key
+  if @find(parent, key) is none { return Place { parent, key } }
+  match if_key_taken {
+    :refuse => Place { parent, key }
+    :rename(new_key) => Place { parent, key: new_key }
+    :rename_by(rename) => Place { parent, key: @first_free_key(parent, key, rename) else key }
+    :relocate(other) => Place { parent: other, key }
+  }
+}
+
+// One more try than the parent has children is sure to find a free key, unless `rename` repeats
+// itself, and then more tries might never end.
+fn TrashMap.first_free_key(self, parent: EntryId, key: K, rename: fn(K, Int) -> K) -> K? {
+  for number in 1..=@forest.child_count(parent) + 1 {
+    candidate = rename(key, number)
+    if @find(parent, candidate) is none { return candidate }
+  }
+
+  none
 }
 
 // Restores a parcel under this parent and key, wherever it came from, and returns its top entry.

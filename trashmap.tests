@@ -185,3 +185,96 @@ test "a refusal says what's in the way" {
     == "the parent is in the trash, in parcel 2"
   expect "{Refusal.key_taken(EntryId { number: 3 })}" == "entry 3 already has that key"
 }
+
+// docs/plan is in the trash, and archive is empty.
+type Scene { files: Files, docs: EntryId, archive: EntryId, plan: EntryId, parcel: ParcelId }
+
+fn scene() -> Scene {
+  var files = Files.new()
+  docs = files.insert(root, "docs", 1)
+  archive = files.insert(root, "archive", 2)
+  plan = files.insert(docs, "plan", 3)
+  parcel = remove_on(edit files, plan, 0)
+  Scene { files, docs, archive, plan, parcel }
+}
+
+test "a parcel that can go home is neither renamed nor relocated" {
+  var s = scene()
+  s.files.restore(
+    s.parcel,
+    :relocate(s.archive),
+    each(IfKeyTaken<Text>.rename("x"), :relocate(root)),
+  )
+  expect s.files.path_of(s.plan) == ["docs", "plan"]
+}
+
+test "a parcel whose key is taken is renamed or relocated as asked" {
+  var s = scene()
+  holder = s.files.insert(s.docs, "plan", 4)
+  var other = copy s.files
+
+  s.files.restore(s.parcel, if_key_taken: :rename("old plan"))
+  expect s.files.path_of(s.plan) == ["docs", "old plan"] and s.files.find(s.docs, "plan") == holder
+
+  other.restore(s.parcel, if_key_taken: :relocate(s.archive))
+  expect other.path_of(s.plan) == ["archive", "plan"] and other.find(s.docs, "plan") == holder
+}
+
+test "a restore is refused if its second choice is taken too" {
+  var s = scene()
+  s.files.insert(s.docs, "plan", 4)
+  sibling = s.files.insert(s.docs, "old plan", 5)
+  archived = s.files.insert(s.archive, "plan", 6)
+
+  expect s.files.restore(s.parcel, if_key_taken: :rename("old plan")) fails :key_taken(a)
+    and a == sibling
+  expect s.files.restore(s.parcel, if_key_taken: :relocate(s.archive)) fails :key_taken(b)
+    and b == archived
+}
+
+test "numbering takes the first number that no live entry has" {
+  var s = scene()
+  for key in ["plan", "plan (1)", "plan (3)"] { s.files.insert(s.docs, key, 0) }
+  s.files.remove(s.files.insert(s.docs, "plan (2)", 0), day(0))
+
+  s.files.restore(s.parcel, if_key_taken: :rename_by(numbered))
+  expect s.files.path_of(s.plan) == ["docs", "plan (2)"]
+}
+
+fn with_primes(key: Text, number: Int) -> Text { key + "'".repeat(number - 1) }
+
+test "renaming finds a key even if every sibling has one of its candidates" {
+  var s = scene()
+  for key in ["plan", "plan'", "plan''"] { s.files.insert(s.docs, key, 0) }
+
+  s.files.restore(s.parcel, if_key_taken: :rename_by(with_primes))
+  expect s.files.path_of(s.plan) == ["docs", "plan'''"]
+}
+
+fn unchanged(key: Text, _number: Int) -> Text { key }
+
+test "a renaming function that only repeats itself ends in a refusal" {
+  var s = scene()
+  s.files.insert(s.docs, "plan", 4)
+  expect s.files.restore(s.parcel, if_key_taken: :rename_by(unchanged)) fails :key_taken(_)
+}
+
+test "a parcel whose parent is gone is relocated as asked, but only to a live parent" {
+  var s = scene()
+  s.files.remove(s.docs, day(1))
+
+  expect s.files.restore(s.parcel, if_key_taken: :relocate(s.archive)) fails :parent_in_trash(_)
+  expect s.files.restore(s.parcel, :relocate(EntryId { number: 99 })) fails :no_such_parent
+  s.files.restore(s.parcel, if_parent_gone: :relocate(s.archive))
+  expect s.files.path_of(s.plan) == ["archive", "plan"]
+}
+
+test "a relocated parcel's key is checked under its new parent" {
+  var s = scene()
+  s.files.remove(s.docs, day(1))
+  s.files.insert(s.archive, "plan", 4)
+
+  expect s.files.restore(s.parcel, :relocate(s.archive)) fails :key_taken(_)
+  s.files.restore(s.parcel, :relocate(s.archive), :rename_by(numbered))
+  expect s.files.path_of(s.plan) == ["archive", "plan (1)"]
+}
