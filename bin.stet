@@ -1,4 +1,5 @@
 // The list of parcels in the trash. Their entries stay in the forest.
+import sorted { SortedMap }
 import ./forest { Place }
 import ./ids { EntryId, ParcelId }
 
@@ -14,14 +15,23 @@ pub data Parcel<K> {
 pub type Bin<K: Key + Copy + Owned> {
   pub readonly parcels: Map<ParcelId, Parcel<K>>,
   pub readonly by_top: Map<EntryId, ParcelId>,
+  // A clock can be set back, so the order of removal only breaks ties.
+  by_age: SortedMap<(Moment, Int), ()>,
   next_number: Int,
 }
   claim every id, parcel in @parcels {
     parcel.id == id and id.number < @next_number and @by_top.get(parcel.top) == id
   }
   claim every top, id in @by_top { @parcels.get(id) is some(parcel) and parcel.top == top }
+  claim @by_age.is_valid()
+  claim every id, parcel in @parcels { @by_age.has((parcel.removed_at, id.number)) }
+  claim every entry in @by_age.entries() {
+    @parcels.get(ParcelId { number: entry.key.1 })?.removed_at == entry.key.0
+  }
 
-pub fn Bin.new() -> Bin<K> { Bin { parcels: Map(), by_top: Map(), next_number: 1 } }
+pub fn Bin.new() -> Bin<K> {
+  Bin { parcels: Map(), by_top: Map(), by_age: SortedMap.new(), next_number: 1 }
+}
 
 pub fn Bin.add(
   edit self,
@@ -36,11 +46,17 @@ pub fn Bin.add(
   @next_number += 1
   @parcels[id] = Parcel { id, top, origin, removed_at, size }
   @by_top[top] = id
+  _ = @by_age.put((removed_at, id.number), ())
   id
 }
 
 pub fn Bin.remove(edit self, id: ParcelId) -> Parcel<K>? {
   parcel = try @parcels.swap_remove(id)
   @by_top.swap_remove(parcel.top)
+  _ = @by_age.remove((parcel.removed_at, id.number))
   parcel
+}
+
+pub fn Bin.oldest_first(self) -> List<Parcel<K>> {
+  @by_age.iter().map(((_, number), _) => @parcels[ParcelId { number }])
 }

@@ -15,6 +15,9 @@ pub type Parcel<K> = bin.Parcel<K>
 // The parent of the top-level entries. It has no key or value, and can't be removed.
 pub const root: ids.EntryId = ids.root
 
+// An entry in a parcel, which is lent for a look.
+pub data TrashedEntry<K, V> { id: EntryId, place: read Place<K>, value: read V }
+
 // Why a call was refused. A call that's refused changes nothing.
 pub type Refusal =
   | no_such_parcel             // It has been restored or purged, or it never existed.
@@ -182,6 +185,19 @@ pub fn TrashMap.remove(edit self, id: EntryId, now: Moment) -> ignorable ParcelI
   branch = @forest.detach(id)
   @size -= branch.size
   @trash.add(id, origin, now, branch.size)
+}
+
+// Describes every parcel in the trash, oldest first.
+pub fn TrashMap.parcels(self) -> List<Parcel<K>> { @trash.oldest_first() }
+
+// Shows what's in a parcel, with each parent before its children.
+pub fn TrashMap.contents(self, id: ParcelId) -> List<TrashedEntry<K, V>>? {
+  parcel = try @parcel(id)
+  @forest.branch(parcel.top).map(entry => TrashedEntry<K, V> {
+    id: entry,
+    place: @forest.place_of(entry) else parcel.origin,
+    value: @values[entry],
+  })
 }
 
 // Describes a parcel, if it's still in the trash.
