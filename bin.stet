@@ -57,6 +57,22 @@ pub fn Bin.remove(edit self, id: ParcelId) -> Parcel<K>? {
   parcel
 }
 
+pub fn Bin.oldest(self) -> read Parcel<K>? {
+  claim (result is none) == every id: ParcelId { not @parcels.has(id) }
+  claim if result is some(oldest) {
+    identical(@parcels.get(oldest.id), result)
+      and every id, other in @parcels { id == oldest.id or is_older(oldest, other) }
+  }
+
+  first = try @by_age.first()
+  @parcels[ParcelId { number: first.key.1 }]
+}
+
 pub fn Bin.oldest_first(self) -> List<Parcel<K>> {
   @by_age.iter().map(((_, number), _) => @parcels[ParcelId { number }])
+}
+
+// Whether one parcel was removed at an earlier time than another, or at the same time but first.
+pub spec fn is_older<K>(a: Parcel<K>, b: Parcel<K>) -> Bool {
+  a.removed_at < b.removed_at or (a.removed_at == b.removed_at and a.id.number < b.id.number)
 }

@@ -181,6 +181,37 @@ pub fn Forest.attach(edit self, top: EntryId, take place: Place<K>) {
   relabel(edit @nodes, branch, new_top, depth)
 }
 
+// Deletes a whole tree, and returns its nodes.
+pub fn Forest.delete(edit self, top: EntryId) -> List<EntryId> {
+  require @has(top)
+  proved require top != root and @top_of(top) == top
+  claim every id: EntryId { result.has(id) == ((old self).top_of(id) == top) }
+  claim every id: EntryId {
+    if (old self).top_of(id) == top {
+      not @has(id)
+    } else {
+      @top_of(id) == (old self).top_of(id) and @place_of(id) == (old self).place_of(id)
+    }
+  }
+
+  branch = @branch(top)
+  prove every id: EntryId { branch.has(id) == (@top_of(id) == top) } by { @tree_is_branch(id, top) }
+
+  for at, id in branch {
+    invariant every each: EntryId {
+      if branch[..at].has(each) {
+        not @nodes.has(each)
+      } else {
+        identical(@nodes.get(each), (old @nodes).get(each))
+      }
+    }
+
+    @nodes.swap_remove(id)
+  }
+
+  branch
+}
+
 // Records that a branch is now in another tree, and is deeper there by some number of levels.
 fn relabel<K: Key + Copy + Owned>(
   edit nodes: Map<EntryId, Node<K>>,

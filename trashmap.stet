@@ -18,6 +18,10 @@ pub const root: ids.EntryId = ids.root
 // An entry in a parcel, which is lent for a look.
 pub data TrashedEntry<K, V> { id: EntryId, place: read Place<K>, value: read V }
 
+// A parcel that has left the map for good. Its values are handed back, so that the caller can
+// release whatever they stand for.
+pub data Purged<K, V> { parcel: Parcel<K>, values: List<(EntryId, V)> }
+
 // Why a call was refused. A call that's refused changes nothing.
 pub type Refusal =
   | no_such_parcel             // It has been restored or purged, or it never existed.
@@ -296,6 +300,58 @@ pub fn TrashMap.restore_to(
   parcel.top
 }
 
+// Takes one parcel out of the trash for good. Returns none if it isn't there.
+pub fn TrashMap.purge(edit self, id: ParcelId) -> ignorable Purged<K, V>? {
+  claim identical(result?.parcel, (old self).parcel(id))
+  claim @parcel(id) is none and @has_only_lost_parcels(old self)
+  claim every other: ParcelId { other == id or @keeps_parcel(old self, other) }
+
+  parcel = try @trash.remove(id)
+  entries = @forest.delete(parcel.top)
+  var values = List<(EntryId, V)>()
+  for at, entry in entries {
+    invariant every each: EntryId {
+      if entries[..at].has(each) {
+        not @values.has(each)
+      } else {
+        identical(@values.get(each), (old @values).get(each))
+      }
+    }
+
+    values.push((entry, @values.swap_remove(entry) else panic("every entry has a value")))
+  }
+
+  Purged { parcel, values }
+}
+
+// Purges the parcels that were removed more than `age` before `now`, oldest first.
+pub fn TrashMap.purge_older_than(
+  edit self,
+  age: Duration,
+  now: Moment,
+) -> ignorable List<Purged<K, V>> {
+  claim @has_only_lost_parcels(old self)
+  claim every id: ParcelId {
+    if (old self).parcel(id) is some(parcel) {
+      (@parcel(id) is none) == (now - parcel.removed_at > age)
+    }
+  }
+
+  var purged = List<Purged<K, V>>()
+  while @trash.oldest() is some(oldest) and now - oldest.removed_at > age {
+    invariant @has_only_lost_parcels(old self)
+    invariant every id: ParcelId {
+      if (old self).parcel(id) is some(parcel) and @parcel(id) is none {
+        now - parcel.removed_at > age
+      }
+    }
+
+    purged.push(@purge(oldest.id) else panic("the oldest parcel is in the trash"))
+  }
+
+  purged
+}
+
 // The claims above are written in terms of these definitions, which are never compiled.
 
 // Whether an entry is live, and has this parent and key.
@@ -323,6 +379,18 @@ pub spec fn TrashMap.has_restored(
     })
     and (every each: EntryId { each == top or @keeps_place(before, each) })
     and every other: ParcelId { other == id or @keeps_parcel(before, other) }
+}
+
+// Whether some parcels are gone with all of their entries, and everything else is as it was.
+pub spec fn TrashMap.has_only_lost_parcels(self, before: TrashMap<K, V>) -> Bool {
+  (every id: ParcelId { @parcel(id) is none or @keeps_parcel(before, id) })
+    and every each: EntryId {
+      if before.parcel_of(each) is some(id) and @parcel(id) is none {
+        not @holds(each)
+      } else {
+        @keeps_entry(before, each)
+      }
+    }
 }
 
 // Whether an entry is `ancestor` itself, or is somewhere under it.

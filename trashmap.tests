@@ -301,3 +301,45 @@ test "a parcel's contents can be seen without restoring it" {
   expect entries.map(entry => "{entry.place.key}={entry.value}") == ["docs=1", "memo=4"]
   expect s.files.contents(ParcelId { number: 99 }) is none
 }
+
+fn keys_of(purged: [Purged<Text, Int>]) -> List<Text> { purged.map(each => each.parcel.origin.key) }
+
+test "a purge takes a whole parcel, and hands back its values" {
+  var s = scene()
+  memo = s.files.insert(s.docs, "memo", 4)
+  parcel = remove_on(edit s.files, s.docs, 1)
+
+  expect s.files.purge(parcel)?.values == [(s.docs, 1), (memo, 4)]
+  expect s.files.parcel_of(memo) is none and not s.files.has(memo) and s.files.size == 1
+  expect s.files.purge(parcel) is none
+  expect s.files.restore(parcel) fails :no_such_parcel
+}
+
+test "a parcel outlives its purged parent, and can be relocated" {
+  var s = scene()
+  s.files.purge(remove_on(edit s.files, s.docs, 1))
+  new_docs = s.files.insert(root, "docs", 4)
+
+  expect s.files.restore(s.parcel) fails :no_such_parent
+  s.files.restore(s.parcel, :relocate(new_docs))
+  expect s.files.find_path(["docs", "plan"]) == s.plan and s.files.get(s.plan) == 3
+}
+
+test "a purge by age keeps a parcel of exactly that age, and one from the future" {
+  var files = Files.new()
+  for (key, day_number) in [("future", 900_000), ("older", 9), ("exact", 10), ("oldest", 1)] {
+    files.remove(files.insert(root, key, 0), day(day_number))
+  }
+
+  expect keys_of(files.purge_older_than(24h * 30, day(40))) == ["oldest", "older"]
+  expect files.purge_older_than(24h * 30, day(40)).is_empty()
+  expect keys_of(files.purge_older_than(24h * 30, day(40) + 1us)) == ["exact"]
+  expect files.purge_older_than(Duration.from_ms(Int.max_value()), day(1_000_000)).is_empty()
+}
+
+test "a parcel's age counts from its latest removal" {
+  var s = scene()
+  s.files.restore(s.parcel)
+  s.files.remove(s.plan, day(20))
+  expect s.files.purge_older_than(24h, day(21)).is_empty()
+}
