@@ -3,13 +3,17 @@ import sorted { SortedMap }
 import ./forest { Place }
 import ./ids { EntryId, ParcelId }
 
+// A total of Sizes. It's wide enough that no number of them that fits in memory can overflow it.
+pub type Weight = i128
+
 // What one removal put in the trash.
 pub data Parcel<K> {
   id: ParcelId,
   top: EntryId,  // The entry that was removed. The others were under it.
   origin: Place<K>,
   removed_at: Moment,
-  size: Size,  // How many entries it has.
+  size: Size,      // How many entries it has.
+  weight: Weight,  // What their values weighed when they were removed.
 }
 
 pub type Bin<K: Key + Copy + Owned> {
@@ -17,12 +21,14 @@ pub type Bin<K: Key + Copy + Owned> {
   pub readonly by_top: Map<EntryId, ParcelId>,
   // A clock can be set back, so the order of removal only breaks ties.
   by_age: SortedMap<(Moment, Int), ()>,
+  pub readonly weight: Weight,
   next_number: Int,
 }
   claim every id, parcel in @parcels {
     parcel.id == id and id.number < @next_number and @by_top.get(parcel.top) == id
   }
   claim every top, id in @by_top { @parcels.get(id) is some(parcel) and parcel.top == top }
+  claim @weight == @parcels.values().sum(parcel => parcel.weight)
   claim @by_age.is_valid()
   claim every id, parcel in @parcels { @by_age.has((parcel.removed_at, id.number)) }
   claim every entry in @by_age.entries() {
@@ -30,7 +36,7 @@ pub type Bin<K: Key + Copy + Owned> {
   }
 
 pub fn Bin.new() -> Bin<K> {
-  Bin { parcels: Map(), by_top: Map(), by_age: SortedMap.new(), next_number: 1 }
+  Bin { parcels: Map(), by_top: Map(), by_age: SortedMap.new(), weight: 0, next_number: 1 }
 }
 
 pub fn Bin.add(
@@ -39,12 +45,14 @@ pub fn Bin.add(
   take origin: Place<K>,
   removed_at: Moment,
   size: Size,
+  weight: Weight,
 ) -> ParcelId {
   proved require not @by_top.has(top)
 
   id = ParcelId { number: @next_number }
   @next_number += 1
-  @parcels[id] = Parcel { id, top, origin, removed_at, size }
+  @parcels[id] = Parcel { id, top, origin, removed_at, size, weight }
+  @weight += weight
   @by_top[top] = id
   _ = @by_age.put((removed_at, id.number), ())
   id
@@ -52,6 +60,7 @@ pub fn Bin.add(
 
 pub fn Bin.remove(edit self, id: ParcelId) -> Parcel<K>? {
   parcel = try @parcels.swap_remove(id)
+  @weight -= parcel.weight
   @by_top.swap_remove(parcel.top)
   _ = @by_age.remove((parcel.removed_at, id.number))
   parcel

@@ -3,12 +3,13 @@
 
 pub module
 
-import ./bin { Bin }
+import ./bin { Bin, is_older }
 import ./forest { Forest }
 import ./ids
 
 pub type EntryId = ids.EntryId
 pub type ParcelId = ids.ParcelId
+pub type Weight = bin.Weight
 pub type Place<K> = forest.Place<K>
 pub type Parcel<K> = bin.Parcel<K>
 
@@ -58,6 +59,7 @@ pub type TrashMap<K: Key + Copy + Owned, V: Owned> {
   forest: Forest<K>,
   values: Map<EntryId, V>,
   trash: Bin<K>,
+  weigh: fn(V) -> Size,
   pub readonly size: Size,  // How many entries are live.
 }
   claim every id: EntryId { @values.has(id) == (@forest.has(id) and id != root) }
@@ -66,9 +68,14 @@ pub type TrashMap<K: Key + Copy + Owned, V: Owned> {
     @trash.by_top.has(id) == (@forest.top_of(id) == id and id != root)
   }
 
-pub fn TrashMap.new() -> TrashMap<K, V> {
-  TrashMap { forest: Forest.new(), values: Map(), trash: Bin.new(), size: 0 }
+// Returns an empty map. `weigh` is called on each value as it goes into the trash.
+pub fn TrashMap.new(take weigh: fn(V) -> Size = one_each) -> TrashMap<K, V> {
+  claim every id: EntryId { result.holds(id) == (id == root) }
+
+  TrashMap { forest: Forest.new(), values: Map(), trash: Bin.new(), weigh, size: 0 }
 }
+
+fn one_each<V: Owned>(_value: V) -> Size { 1 }
 
 // Whether an id is the root or a live entry.
 pub fn TrashMap.has(self, id: EntryId) -> Bool { @forest.top_of(id) == root }
@@ -186,10 +193,16 @@ pub fn TrashMap.remove(edit self, id: EntryId, now: Moment) -> ignorable ParcelI
   claim every other: ParcelId { result == other or @keeps_parcel(old self, other) }
 
   origin = copy try @place_of(id)
+
+  // This runs the caller's code, so it comes before any change, in case that panics.
+  weight = @forest.branch(id).sum(entry => i128(@weigh(@values[entry])))
   branch = @forest.detach(id)
   @size -= branch.size
-  @trash.add(id, origin, now, branch.size)
+  @trash.add(id, origin, now, branch.size, weight)
 }
+
+// Returns the total weight of the parcels in the trash.
+pub fn TrashMap.trash_weight(self) -> Weight { @trash.weight }
 
 // Describes every parcel in the trash, oldest first.
 pub fn TrashMap.parcels(self) -> List<Parcel<K>> { @trash.oldest_first() }
@@ -303,6 +316,7 @@ pub fn TrashMap.restore_to(
 // Takes one parcel out of the trash for good. Returns none if it isn't there.
 pub fn TrashMap.purge(edit self, id: ParcelId) -> ignorable Purged<K, V>? {
   claim identical(result?.parcel, (old self).parcel(id))
+  claim @trash_weight() == (old self).trash_weight() - (result?.parcel.weight else 0)
   claim @parcel(id) is none and @has_only_lost_parcels(old self)
   claim every other: ParcelId { other == id or @keeps_parcel(old self, other) }
 
@@ -352,6 +366,33 @@ pub fn TrashMap.purge_older_than(
   purged
 }
 
+// Purges the oldest parcels, until those that are left weigh no more than `limit` in all.
+pub fn TrashMap.purge_to_weight(edit self, limit: Size) -> ignorable List<Purged<K, V>> {
+  claim @trash_weight() <= limit and @has_only_lost_parcels(old self)
+
+  // It stops as soon as it can: the newest parcel that it took wouldn't have fitted.
+  claim match result.last() {
+    some(last) =>
+      @has_purged_through(old self, last.parcel) and @trash_weight() + last.parcel.weight > limit
+    none => identical(self, old self)
+  }
+
+  var purged = List<Purged<K, V>>()
+  while @trash.weight > limit {
+    invariant @has_only_lost_parcels(old self)
+    invariant match purged.last() {
+      some(last) =>
+        @has_purged_through(old self, last.parcel) and @trash_weight() + last.parcel.weight > limit
+      none => identical(self, old self)
+    }
+
+    oldest = @trash.oldest() else panic("an empty trash weighs nothing")
+    purged.push(@purge(oldest.id) else panic("the oldest parcel is in the trash"))
+  }
+
+  purged
+}
+
 // The claims above are written in terms of these definitions, which are never compiled.
 
 // Whether an entry is live, and has this parent and key.
@@ -391,6 +432,15 @@ pub spec fn TrashMap.has_only_lost_parcels(self, before: TrashMap<K, V>) -> Bool
         @keeps_entry(before, each)
       }
     }
+}
+
+// Whether the parcels that are gone are `last` and all that were older than it.
+pub spec fn TrashMap.has_purged_through(self, before: TrashMap<K, V>, last: Parcel<K>) -> Bool {
+  before.parcel(last.id) == last and every id: ParcelId {
+    if before.parcel(id) is some(parcel) {
+      (@parcel(id) is none) == (id == last.id or is_older(parcel, last))
+    }
+  }
 }
 
 // Whether an entry is `ancestor` itself, or is somewhere under it.

@@ -343,3 +343,56 @@ test "a parcel's age counts from its latest removal" {
   s.files.remove(s.plan, day(20))
   expect s.files.purge_older_than(24h, day(21)).is_empty()
 }
+
+fn own_weight(value: Int) -> Size { value }
+
+// Makes a trash of parcels named a, b, c and so on, which were removed a day apart.
+fn trash_weighing(weights: [Int]) -> Files {
+  var files = Files.new(own_weight)
+  for at, weight in weights {
+    files.remove(files.insert(root, "abcdef"[at..at + 1], weight), day(at))
+  }
+
+  files
+}
+
+test "by default each entry weighs one" {
+  var s = scene()
+  s.files.insert(s.docs, "memo", 40)
+  s.files.remove(s.docs, day(1))
+  expect s.files.parcels().map(parcel => parcel.weight) == [1, 2] and s.files.trash_weight() == 3
+}
+
+test "a parcel weighs what its values did when they were removed" {
+  var files = Files.new(own_weight)
+  docs = files.insert(root, "docs", 1)
+  plan = files.insert(docs, "plan", 20)
+  if edit files.get(plan) is some(value) { value = 300 }
+  parcel = remove_on(edit files, docs, 0)
+  expect files.parcel(parcel)?.weight == 301 and files.trash_weight() == 301
+
+  files.restore(parcel)
+  expect files.trash_weight() == 0
+}
+
+test "a purge by weight takes the oldest parcels, and stops as soon as the rest fit" {
+  var files = trash_weighing([5, 1, 4, 2])
+  expect files.purge_to_weight(12).is_empty()
+  expect keys_of(files.purge_to_weight(6)) == ["a", "b"] and files.trash_weight() == 6
+  expect keys_of(files.purge_to_weight(5)) == ["c"] and files.trash_weight() == 2
+}
+
+test "a new parcel that's over the limit by itself takes the older ones with it" {
+  var files = trash_weighing([1, 0, 50, 0])
+  expect keys_of(files.purge_to_weight(10)) == ["a", "b", "c"] and files.parcels().size == 1
+}
+
+test "weights add up to more than an Int can hold" {
+  var files = Files.new(own_weight)
+  top = files.insert(root, "top", 0)
+  for number in 0..256 { files.insert(top, "{number}", 1 << 56) }
+  files.remove(top, day(0))
+
+  expect files.trash_weight() == i128(1 << 56) * 256
+  expect keys_of(files.purge_to_weight(1 << 56)) == ["top"] and files.trash_weight() == 0
+}
