@@ -49,7 +49,7 @@ pub fn Forest.top_of(self, id: EntryId) -> EntryId? { (try @nodes.get(id)).top }
 
 pub fn Forest.place_of(self, id: EntryId) -> read Place<K>? { try (try @nodes.get(id)).place }
 
-pub fn Forest.child(self, parent: EntryId, key: read K) -> EntryId? {
+pub fn Forest.child(self, parent: EntryId, key: K) -> EntryId? {
   (try @nodes.get(parent)).children.get(key)
 }
 

@@ -87,7 +87,7 @@ pub fn TrashMap.get(self, id: EntryId) -> edit V? {
 }
 
 // Returns the live entry that has this key under this parent.
-pub fn TrashMap.find(self, parent: EntryId, key: read K) -> EntryId? {
+pub fn TrashMap.find(self, parent: EntryId, key: K) -> EntryId? {
   claim if result is some(id) { @has(id) and @is_at(id, parent, key) }
   claim every id: EntryId {
     if @is_at(id, parent, key) { result == id }
@@ -127,7 +127,7 @@ pub fn TrashMap.children(self, parent: EntryId) -> List<EntryId> {
 }
 
 // Returns the reason why nothing can be put under this parent and key, or none if something can.
-pub fn TrashMap.obstacle(self, parent: EntryId, key: read K) -> Refusal? {
+pub fn TrashMap.obstacle(self, parent: EntryId, key: K) -> Refusal? {
   claim (result is none) == @is_free(parent, key)
   claim match result {
     some(:key_taken(holder)) => @is_at(holder, parent, key)
@@ -396,12 +396,12 @@ pub fn TrashMap.purge_to_weight(edit self, limit: Size) -> ignorable List<Purged
 // The claims above are written in terms of these definitions, which are never compiled.
 
 // Whether an entry is live, and has this parent and key.
-pub spec fn TrashMap.is_at(self, id: EntryId, parent: EntryId, key: read K) -> Bool {
+pub spec fn TrashMap.is_at(self, id: EntryId, parent: EntryId, key: K) -> Bool {
   @place_of(id) is some(place) and place.parent == parent and place.key == key
 }
 
 // Whether a parent is live, and none of its live children has this key.
-pub spec fn TrashMap.is_free(self, parent: EntryId, key: read K) -> Bool {
+pub spec fn TrashMap.is_free(self, parent: EntryId, key: K) -> Bool {
   @has(parent) and @find(parent, key) is none
 }
 
