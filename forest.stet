@@ -136,6 +136,7 @@ pub fn Forest.detach(edit self, start: EntryId) -> List<EntryId> {
     @top_of(id) == if (old self).is_within(id, start) { some(start) } else { (old self).top_of(id) }
   }
 
+  claim every id in result { (old self).top_of(id) == (old self).top_of(start) }
   claim @place_of(start) is none
   claim every id: EntryId { id == start or @place_of(id) == (old self).place_of(id) }
 

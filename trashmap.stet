@@ -173,7 +173,7 @@ pub fn TrashMap.remove(edit self, id: EntryId, now: Moment) -> ignorable ParcelI
   claim if result is some(parcel) {
     every each: EntryId {
       if (old self).is_within(each, id) {
-        @parcel_of(each) == parcel and not @has(each)
+        (old self).has(each) and not @has(each) and @parcel_of(each) == parcel
       } else {
         @keeps_entry(old self, each)
       }
@@ -451,13 +451,16 @@ pub spec fn TrashMap.is_within(self, id: EntryId, ancestor: EntryId) -> Bool {
 // Whether an entry is in the map at all, either live or in the trash.
 pub spec fn TrashMap.holds(self, id: EntryId) -> Bool { @forest.has(id) }
 
+// An entry's value, whether it's live or in the trash.
+pub spec fn TrashMap.value_of(self, id: EntryId) -> read V? { @values.get(id) }
+
 // Whether an entry is as it was: live or in the same parcel, in the same place, with the same
 // value.
 pub spec fn TrashMap.keeps_entry(self, before: TrashMap<K, V>, id: EntryId) -> Bool {
   @has(id) == before.has(id)
     and @parcel_of(id) == before.parcel_of(id)
     and @keeps_place(before, id)
-    and identical(@values.get(id), before.values.get(id))
+    and identical(@value_of(id), before.value_of(id))
 }
 
 // Whether an entry has the parent and key that it had, be that in the live tree or in a parcel.
