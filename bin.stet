@@ -48,11 +48,21 @@ pub fn Bin.add(
   weight: Weight,
 ) -> ParcelId {
   proved require not @by_top.has(top)
+  claim not (old @parcels).has(result) and @by_top.get(top) == result
+  claim @parcels.get(result)
+    == Parcel<K> { id: result, top, origin: old origin, removed_at, size, weight }
+  claim every other: ParcelId {
+    other == result or identical(@parcels.get(other), (old @parcels).get(other))
+  }
+
+  claim every other: EntryId {
+    other == top or @by_top.get(other) == (old @by_top).get(other)
+  }
 
   id = ParcelId { number: @next_number }
   @next_number += 1
   @parcels[id] = Parcel { id, top, origin, removed_at, size, weight }
-  @weight += weight
+  @weight = @weight.checked_add(weight) else panic("a Weight holds any total of Sizes")
   @by_top[top] = id
   _ = @by_age.put((removed_at, id.number), ())
   id
@@ -60,7 +70,7 @@ pub fn Bin.add(
 
 pub fn Bin.remove(edit self, id: ParcelId) -> Parcel<K>? {
   parcel = try @parcels.swap_remove(id)
-  @weight -= parcel.weight
+  @weight = @weight.checked_sub(parcel.weight) else panic("a Weight holds any total of Sizes")
   @by_top.swap_remove(parcel.top)
   _ = @by_age.remove((parcel.removed_at, id.number))
   parcel
@@ -78,7 +88,9 @@ pub fn Bin.oldest(self) -> read Parcel<K>? {
 }
 
 pub fn Bin.oldest_first(self) -> List<Parcel<K>> {
-  @by_age.iter().map(((_, number), _) => @parcels[ParcelId { number }])
+  @by_age.iter().map(((_, number), _) => {
+    @parcels.get(ParcelId { number }) else panic("only parcels are indexed")
+  })
 }
 
 // Whether one parcel was removed at an earlier time than another, or at the same time but first.

@@ -10,7 +10,7 @@ pub data Place<K> { parent: EntryId, key: K }
 type Node<K: Key + Copy + Owned> {
   place: Place<K>?,  // This is none at the top of a tree.
   top: EntryId,      // Keeping this here lets a lookup tell in one step whether a node is live.
-  depth: Size,
+  depth: Size,       // This is how the proofs know that there are no cycles.
   children: Map<K, EntryId> = Map(),
 }
 
@@ -95,7 +95,7 @@ pub fn Forest.add(edit self, take place: Place<K>) -> EntryId {
   @next_number += 1
   edit parent = @nodes[place.parent]
   parent.children[place.key] = id
-  node = Node { place, top: parent.top, depth: parent.depth + 1 }
+  node = Node { place, top: parent.top, depth: deeper(parent.depth, 1) }
   @nodes[id] = node
   id
 }
@@ -109,6 +109,7 @@ pub fn Forest.branch(self, start: EntryId) -> List<EntryId> {
 
   var found: List<EntryId> = [start], done = 0
   while done < found.size {
+    decreases @nodes.size - done
     invariant 0 <= done <= found.size and has_no_repeats(found)
     invariant every id in found { @has(id) and @nodes[id].depth >= @nodes[start].depth }
     invariant every id: EntryId {
@@ -116,6 +117,7 @@ pub fn Forest.branch(self, start: EntryId) -> List<EntryId> {
         == (id == start or (@place_of(id) is some(place) and found[..done].has(place.parent)))
     }
 
+    proof pigeonhole(found, id => id, @nodes.keys())
     found.append(@children(found[done]))
     done += 1
   }
@@ -177,7 +179,7 @@ pub fn Forest.attach(edit self, top: EntryId, take place: Place<K>) {
   edit parent = @nodes[place.parent]
   parent.children[place.key] = top
   new_top = parent.top
-  depth = parent.depth + 1
+  depth = deeper(parent.depth, 1)
   @nodes[top].place = place
   relabel(edit @nodes, branch, new_top, depth)
 }
@@ -220,7 +222,7 @@ fn relabel<K: Key + Copy + Owned>(
   top: EntryId,
   levels: Int,
 ) {
-  proved require has_no_repeats(branch)
+  proved require has_no_repeats(branch) and every id in branch { nodes.has(id) }
   claim every id: EntryId { nodes.has(id) == (old nodes).has(id) }
   claim every id, node in nodes {
     is_relabeled(node, (old nodes)[id], branch.has(id), top, levels)
@@ -234,8 +236,12 @@ fn relabel<K: Key + Copy + Owned>(
 
     edit node = nodes[id]
     node.top = top
-    node.depth += levels
+    node.depth = deeper(node.depth, levels)
   }
+}
+
+fn deeper(depth: Size, levels: Int) -> Size {
+  Size.of(i128(depth) + levels) else panic("a depth counts nodes that are in memory")
 }
 
 // The claims above are written in terms of these definitions, which are never compiled.

@@ -3,6 +3,10 @@
 
 pub module
 
+// A panic partway through a change could strand entries, so each lookup and loop is proved safe.
+must only panic explicitly
+must terminate
+
 import ./bin { Bin, is_older }
 import ./forest { Forest }
 import ./ids
@@ -197,7 +201,11 @@ pub fn TrashMap.remove(edit self, id: EntryId, now: Moment) -> ignorable ParcelI
   // This runs the caller's code, so it comes before any change, in case that panics.
   weight = @forest.branch(id).sum(entry => i128(@weigh(@values[entry])))
   branch = @forest.detach(id)
-  @size -= branch.size
+
+  // No entry was in a tree with this top before, so the new parcel gets only the branch.
+  prove every each: EntryId { (old @forest).top_of(each) != id }
+
+  @size = Size.of(@size - branch.size) else panic("each of those entries was counted as live")
   @trash.add(id, origin, now, branch.size, weight)
 }
 
@@ -309,7 +317,7 @@ pub fn TrashMap.restore_to(
   if @obstacle(parent, key) is some(refusal) { fail refusal }
   parcel = @trash.remove(id) else panic("the parcel was just found")
   @forest.attach(parcel.top, Place { parent, key })
-  @size += parcel.size
+  @size = Size.of(@size + parcel.size) else panic("the entries all fit in memory")
   parcel.top
 }
 
@@ -317,6 +325,7 @@ pub fn TrashMap.restore_to(
 pub fn TrashMap.purge(edit self, id: ParcelId) -> ignorable Purged<K, V>? {
   claim identical(result?.parcel, (old self).parcel(id))
   claim @trash_weight() == (old self).trash_weight() - (result?.parcel.weight else 0)
+  claim if result is not none { @trash.parcels.size < old @trash.parcels.size }
   claim @parcel(id) is none and @has_only_lost_parcels(old self)
   claim every other: ParcelId { other == id or @keeps_parcel(old self, other) }
 
@@ -353,6 +362,7 @@ pub fn TrashMap.purge_older_than(
 
   var purged = List<Purged<K, V>>()
   while @trash.oldest() is some(oldest) and now - oldest.removed_at > age {
+    decreases @trash.parcels.size
     invariant @has_only_lost_parcels(old self)
     invariant every id: ParcelId {
       if (old self).parcel(id) is some(parcel) and @parcel(id) is none {
@@ -379,6 +389,7 @@ pub fn TrashMap.purge_to_weight(edit self, limit: Size) -> ignorable List<Purged
 
   var purged = List<Purged<K, V>>()
   while @trash.weight > limit {
+    decreases @trash.parcels.size
     invariant @has_only_lost_parcels(old self)
     invariant match purged.last() {
       some(last) =>
