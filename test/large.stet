@@ -1,0 +1,68 @@
+// Runs maps of a million entries, in the shapes that would show up recursion or quadratic work.
+import trashmap { EntryId, TrashMap, root }
+
+const count = 1_000_000
+
+type Numbers = TrashMap<Int, Int>
+type Wrong { what: Text }
+
+Wrong is Shown {
+  fn text(self) -> Text { "{@what} went wrong" }
+}
+
+fn check(is_right: Bool, what: Str) {
+  if not is_right { fail Wrong { what } }
+}
+
+fn second(number: Int) -> Moment { Moment.epoch() + 1s * number }
+
+// Removes, restores, removes and purges an entry that has all the others under it.
+fn cycle_one_parcel(edit map: Numbers, top: EntryId) {
+  first = map.remove(top, second(0)) else fail Wrong { what: "the first removal" }
+  check(map.size == 0 and map.contents(first)?.size == count, "the parcel's contents")
+  map.restore(first)
+  check(map.size == count, "the restore")
+  map.remove(top, second(1))
+  check(map.purge_to_weight(count - 1).sum(purged => purged.values.size) == count, "the purge")
+}
+
+fn deep() {
+  var map = Numbers.new()
+  top = map.insert(root, 0, 0)
+  var last = top
+  for number in 1..count { last = map.insert(last, number, number) }
+  path = map.path_of(last) else fail Wrong { what: "the deepest path" }
+  check(path.size == count and map.find_path(path) == last, "following the deepest path")
+  cycle_one_parcel(edit map, top)
+}
+
+fn wide() {
+  var map = Numbers.new()
+  top = map.insert(root, 0, 0)
+  for number in 1..count { map.insert(top, number, number) }
+  cycle_one_parcel(edit map, top)
+}
+
+// Every parcel has the same key, and the clock jumps about.
+fn many_parcels() {
+  var map = Numbers.new()
+  for number in 0..count {
+    map.remove(map.insert(root, 0, number), second(number * 7919 % count))
+  }
+
+  check(map.parcels().size == count, "the listing")
+  check(map.purge_older_than(1s * (count / 2), second(count)).size == count / 2, "the purge by age")
+  for limit in reverse 0..count / 2 { check(map.purge_to_weight(limit).size == 1, "a small purge") }
+}
+
+fn timed<E>(name: Str, run: fn() fails E) fails E {
+  start = Clock.monotonic()
+  run()
+  Console.print("{name}: {Clock.monotonic() - start}")
+}
+
+fn main() {
+  timed("deep", () => deep())
+  timed("wide", () => wide())
+  timed("many parcels", () => many_parcels())
+}
