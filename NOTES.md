@@ -17,3 +17,15 @@
 5. A parcel goes back where it was if it can. It's only renamed or relocated if I asked for that.
 6. A purge takes whole parcels, only the ones that I asked for, and nothing that's live. Nothing
    else ever destroys a value.
+
+## Other rules
+- A parcel's age counts from the time that was passed to `remove`, even if the clock was set back.
+  Of two with the same time, the one that was removed first is older.
+- A parcel is weighed once, when it's removed. One that weighs nothing is still purged in its turn.
+- Purging a parent's parcel leaves its children's earlier parcels in the trash. They can then only
+  be restored somewhere else.
+- A parcel follows its parent: if that was restored under another key or parent, so is the parcel.
+- `remove` returns none for the root or an entry that isn't live, and `purge` does for a parcel that
+  isn't in the trash.
+- `:rename_by` gives up, and the restore is refused, after one more try than the parent has
+  children. That only happens if the function repeats itself.
