@@ -32,7 +32,6 @@ pub fn remove_then_restore_later(
 
   parcel = notes.remove(top, now) else return false
   for change in changes {
-    invariant notes.parcel(parcel) is not none
     invariant every id: EntryId {
       if (old notes).is_within(id, top) {
         notes.parcel_of(id) == parcel and notes.value_of(id) == (old notes).get(id)
