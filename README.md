@@ -71,7 +71,7 @@ A refused call changes nothing, and fails with a `Refusal`: `:key_taken(holder)`
 - A purge takes whole parcels, and leaves the rest as they were. By age, it takes exactly those that are too old. By weight, it takes the oldest, and stops as soon as the parcels' recorded weights add up to no more than the limit.
 - Every call ends.
 
-The proofs are checked for maps from Text to Text, with the weighing and renaming functions that are in this package.
+The proofs are checked for maps from Int to Int and, apart from some lookups, from Text to Text. Those in proved.stet are for Text. They use the weighing and renaming functions that are in this package.
 
 ## What's only tested
 These are tested with examples, and by comparing the package with a plain model over random histories:
