@@ -133,13 +133,7 @@ pub fn TrashMap.children(self, parent: EntryId) -> List<EntryId> {
 // Returns the reason why nothing can be put under this parent and key, or none if something can.
 pub fn TrashMap.obstacle(self, parent: EntryId, key: K) -> Refusal? {
   claim (result is none) == @is_free(parent, key)
-  claim match result {
-    some(:key_taken(holder)) => @is_at(holder, parent, key)
-    some(:parent_in_trash(parcel)) => @parcel_of(parent) == parcel
-    some(:no_such_parent) => not @holds(parent)
-    some(:no_such_parcel) => false
-    none => true
-  }
+  claim if result is some(refusal) { @is_blocked_by(refusal, parent, key) }
 
   if @parcel_of(parent) is some(parcel) { return :parent_in_trash(parcel) }
   if not @has(parent) { return :no_such_parent }
@@ -151,6 +145,7 @@ pub fn TrashMap.insert(edit self, parent: EntryId, take key: K, take value: V) -
     fails Refusal {
   claim succeeds == (old self).is_free(parent, old key)
   claim if fails { identical(self, old self) }
+  claim if fails refusal { @is_blocked_by(refusal, parent, old key) }
   claim if succeeds {
     @find(parent, old key) == result and identical(@get(result), some(old value))
   }
@@ -309,6 +304,14 @@ pub fn TrashMap.restore_to(
 ) -> ignorable EntryId fails Refusal {
   claim succeeds == ((old self).parcel(id) is not none and (old self).is_free(parent, old key))
   claim if fails { identical(self, old self) }
+  claim if fails refusal {
+    if @parcel(id) is none {
+      refusal is :no_such_parcel
+    } else {
+      @is_blocked_by(refusal, parent, old key)
+    }
+  }
+
   claim if succeeds {
     @is_at(result, parent, old key) and @has_restored(old self, id, result)
   }
@@ -414,6 +417,16 @@ pub spec fn TrashMap.is_at(self, id: EntryId, parent: EntryId, key: K) -> Bool {
 // Whether a parent is live, and none of its live children has this key.
 pub spec fn TrashMap.is_free(self, parent: EntryId, key: K) -> Bool {
   @has(parent) and @find(parent, key) is none
+}
+
+// Whether a refusal tells the truth about what's in the way of this parent and key.
+pub spec fn TrashMap.is_blocked_by(self, refusal: Refusal, parent: EntryId, key: K) -> Bool {
+  match refusal {
+    :key_taken(holder) => @is_at(holder, parent, key)
+    :parent_in_trash(parcel) => @parcel_of(parent) == parcel
+    :no_such_parent => not @holds(parent)
+    :no_such_parcel => false
+  }
 }
 
 // Whether one parcel's entries have come back, under its top entry as before, and that's all.
