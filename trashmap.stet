@@ -239,15 +239,30 @@ pub fn TrashMap.restore(
   claim if fails { identical(self, old self) }
   claim if succeeds { @has_restored(old self, id, result) }
   claim match (old self).parcel(id) {
-    none => fails
+    none => fails :no_such_parcel
     some(parcel) => {
-      place = (old self).destination(parcel.origin, if_parent_gone, if_key_taken)
+      place = (old self).asked_place(parcel.origin, if_parent_gone, if_key_taken)
       if (old self).is_free(place.parent, place.key) {
         succeeds and @is_at(result, place.parent, place.key)
       } else {
-        fails
+        fails refusal and @is_blocked_by(refusal, place.parent, place.key)
       }
     }
+  }
+
+  // A parcel only ends up somewhere else if it has to, and the caller asked for that.
+  claim if (old self).parcel(id)?.origin is some(origin) {
+    if (old self).is_free(origin.parent, origin.key) {
+      succeeds and @is_at(result, origin.parent, origin.key)
+    }
+  }
+
+  claim if succeeds and (old self).parcel(id)?.origin is some(origin) {
+    @place_of(result) is some(place)
+      and (place.key == origin.key or if_key_taken is :rename(_) | :rename_by(_))
+      and (place.parent == origin.parent
+        or (not (old self).has(origin.parent) and if_parent_gone == :relocate(place.parent))
+        or (if_key_taken is :relocate(other) and place.parent == other))
   }
 
   parcel = @parcel(id) else fail :no_such_parcel
@@ -262,12 +277,7 @@ fn TrashMap.destination(
   if_parent_gone: IfParentGone,
   if_key_taken: IfKeyTaken<K>,
 ) -> Place<K> {
-  // A parcel only ends up somewhere else if it has to, and the caller asked for that.
-  claim if @is_free(origin.parent, origin.key) { result == origin }
-  claim result.key == origin.key or if_key_taken is :rename(_) | :rename_by(_)
-  claim result.parent == origin.parent
-    or (not @has(origin.parent) and if_parent_gone == :relocate(result.parent))
-    or (if_key_taken is :relocate(other) and result.parent == other)
+  claim result == @asked_place(origin, if_parent_gone, if_key_taken)
 
   parent = match if_parent_gone {
     :relocate(other) if not @has(origin.parent) => other
@@ -287,9 +297,19 @@ fn TrashMap.destination(
 // One more try than the parent has children is sure to find a free key, unless `rename` repeats
 // itself, and then more tries might never end.
 fn TrashMap.first_free_key(self, parent: EntryId, key: K, rename: fn(K, Int) -> K) -> K? {
-  for number in 1..=@forest.child_count(parent) + 1 {
+  proved require @has(parent)
+  claim result == @first_free_candidate(parent, key, rename)
+
+  tries = @forest.child_count(parent) + 1
+  for number in 1..tries + 1 {
+    invariant @first_free_number(parent, key, rename, number - 1) is none
+
     candidate = rename(key, number)
-    if @find(parent, candidate) is none { return candidate }
+    if @find(parent, candidate) is none {
+      prove @first_free_number(parent, key, rename, number) == number
+      prove @first_free_number(parent, key, rename, tries) == number
+      return candidate
+    }
   }
 
   none
@@ -417,6 +437,63 @@ pub spec fn TrashMap.is_at(self, id: EntryId, parent: EntryId, key: K) -> Bool {
 // Whether a parent is live, and none of its live children has this key.
 pub spec fn TrashMap.is_free(self, parent: EntryId, key: K) -> Bool {
   @has(parent) and @find(parent, key) is none
+}
+
+// Where a restore's options send a parcel that came from `origin`. That place may not be free.
+pub spec fn TrashMap.asked_place(
+  self,
+  origin: Place<K>,
+  if_parent_gone: IfParentGone,
+  if_key_taken: IfKeyTaken<K>,
+) -> Place<K> {
+  var place = origin
+  if not @has(place.parent) and if_parent_gone is :relocate(other) { place.parent = other }
+  if @has(place.parent) and not @is_free(place.parent, place.key) {
+    match if_key_taken {
+      :refuse => {}
+      :rename(key) => place.key = key
+      :rename_by(rename) => if @first_free_candidate(place.parent, place.key, rename) is some(key) {
+        place.key = key
+      }
+      :relocate(other) => place.parent = other
+    }
+  }
+
+  place
+}
+
+// The first free key that `rename` gives, in one more try than the parent has children.
+pub spec fn TrashMap.first_free_candidate(
+  self,
+  parent: EntryId,
+  key: K,
+  rename: fn(K, Int) -> K,
+) -> K? {
+  require @has(parent)
+
+  rename(key, try @first_free_number(parent, key, rename, @forest.child_count(parent) + 1))
+}
+
+// The lowest number from 1 to `tries` for which `rename` gives a free key.
+spec fn TrashMap.first_free_number(
+  self,
+  parent: EntryId,
+  key: K,
+  rename: fn(K, Int) -> K,
+  tries: Int,
+) -> Int? {
+  require tries <= Int.max_value()
+  decreases tries
+  claim match result {
+    some(number) => 1 <= number <= tries
+      and @is_free(parent, rename(key, number))
+      and every earlier in 1..number { not @is_free(parent, rename(key, earlier)) }
+    none => every number in 1..=tries { not @is_free(parent, rename(key, number)) }
+  }
+
+  if tries < 1 { return none }
+  if @first_free_number(parent, key, rename, tries - 1) is some(number) { return number }
+  if @is_free(parent, rename(key, tries)) { tries } else { none }
 }
 
 // Whether a refusal tells the truth about what's in the way of this parent and key.

@@ -55,6 +55,18 @@ fn many_parcels() {
   for limit in reverse 0..count / 2 { check(map.purge_to_weight(limit).size == 1, "a small purge") }
 }
 
+// The prover can only follow `:rename_by` in a program that stores some function for it.
+fn moved_up(key: Int, number: Int) -> Int { key +% number }
+
+// Every try but the last one gives a key that's taken.
+fn crowded() {
+  var map = Numbers.new()
+  parcel = map.remove(map.insert(root, 0, 0), second(0)) else fail Wrong { what: "the removal" }
+  for number in 0..count { map.insert(root, number, number) }
+  top = map.restore(parcel, if_key_taken: :rename_by(moved_up))
+  check(map.find(root, count) == top, "the renaming")
+}
+
 fn timed<E>(name: Str, run: fn() fails E) fails E {
   start = Clock.monotonic()
   run()
@@ -65,4 +77,5 @@ fn main() {
   timed("deep", () => deep())
   timed("wide", () => wide())
   timed("many parcels", () => many_parcels())
+  timed("crowded", () => crowded())
 }
