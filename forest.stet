@@ -306,3 +306,12 @@ proof fn Forest.tree_is_branch(self, id: EntryId, top: EntryId) {
 
   if @place_of(id) is some(place) { @tree_is_branch(place.parent, top) }
 }
+
+// A list of taken keys that's longer than the parent has children must have some key twice.
+pub proof fn Forest.too_many_keys_repeat(self, parent: EntryId, keys: [K]) {
+  require @has(parent) and keys.size > @child_count(parent)
+  require every key in keys { @child(parent, key) is not none }
+  claim not keys.all_distinct(key => key)
+
+  if keys.all_distinct(key => key) { pigeonhole(keys, key => key, @nodes[parent].children.keys()) }
+}

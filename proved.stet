@@ -84,6 +84,15 @@ pub fn live_entry_is_safe(
   notes.purge_to_weight(limit)
 }
 
+// A restore with `:rename_by` only leaves a key in the way if the function repeats itself, and
+// `numbered` never does.
+pub proof fn numbered_never_repeats(key: Text, first: Int, second: Int) {
+  require first != second
+  claim numbered(key, first) != numbered(key, second)
+
+  distinct_ints_print_differently(first, second)
+}
+
 // No lookup shows an entry that's in the trash, or is held up by one.
 pub proof fn trash_is_hidden(notes: Notes, id: EntryId, parent: EntryId, key: Text, path: [Text]) {
   require notes.parcel_of(id) is not none

@@ -265,6 +265,11 @@ pub fn TrashMap.restore(
         or (if_key_taken is :relocate(other) and place.parent == other))
   }
 
+  // A renaming function only leaves a key in the way if it repeats itself.
+  claim if fails :key_taken(_) and if_key_taken is :rename_by(rename) {
+    @parcel(id) is some(parcel) and repeats_itself(rename, parcel.origin.key)
+  }
+
   parcel = @parcel(id) else fail :no_such_parcel
   place = @destination(parcel.origin, if_parent_gone, if_key_taken)
   @restore_to(id, place.parent, place.key)
@@ -299,10 +304,16 @@ fn TrashMap.destination(
 fn TrashMap.first_free_key(self, parent: EntryId, key: K, rename: fn(K, Int) -> K) -> K? {
   proved require @has(parent)
   claim result == @first_free_candidate(parent, key, rename)
+  claim if result is none { repeats_itself(rename, key) }
 
+  spec var taken = List<K>()
   tries = @forest.child_count(parent) + 1
   for number in 1..tries + 1 {
     invariant @first_free_number(parent, key, rename, number - 1) is none
+    invariant taken.size == number - 1
+    invariant every at, each in taken {
+      each == rename(key, at + 1) and @forest.child(parent, each) is not none
+    }
 
     candidate = rename(key, number)
     if @find(parent, candidate) is none {
@@ -310,8 +321,11 @@ fn TrashMap.first_free_key(self, parent: EntryId, key: K, rename: fn(K, Int) -> 
       prove @first_free_number(parent, key, rename, tries) == number
       return candidate
     }
+
+    spec taken += [candidate]
   }
 
+  proof @forest.too_many_keys_repeat(parent, taken)
   none
 }
 
@@ -494,6 +508,13 @@ spec fn TrashMap.first_free_number(
   if tries < 1 { return none }
   if @first_free_number(parent, key, rename, tries - 1) is some(number) { return number }
   if @is_free(parent, rename(key, tries)) { tries } else { none }
+}
+
+// Whether a renaming function gives the same key for two numbers.
+pub spec fn repeats_itself<K: Key + Copy + Owned>(rename: fn(K, Int) -> K, key: K) -> Bool {
+  any later: Int {
+    any earlier in 1..later { rename(key, earlier) == rename(key, later) }
+  }
 }
 
 // Whether a refusal tells the truth about what's in the way of this parent and key.
