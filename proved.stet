@@ -3,12 +3,72 @@ import ./trashmap { EntryId, IfKeyTaken, IfParentGone, ParcelId, TrashMap, numbe
 
 pub type Notes = TrashMap<Text, Text>
 
+// Every way in which a caller can change a map.
 pub type Change =
   | insert(EntryId, Text, Text)
+  | set_value(EntryId, Text)
   | remove(EntryId, Moment)
   | restore(ParcelId, IfParentGone, IfKeyTaken<Text>)
   | restore_numbered(ParcelId)
+  | restore_to(ParcelId, EntryId, Text)
   | purge(ParcelId)
+  | purge_older_than(Duration, Moment)
+  | purge_to_weight(Size)
+
+fn apply(edit notes: Notes, change: Change) {
+  claim every id: ParcelId {
+    if (old notes).parcel(id) is not none {
+      if notes.parcel(id) is none {
+        is_aimed_at(change, id) or is_bulk_purge(change)
+      } else {
+        keeps_whole_parcel(notes, old notes, id)
+      }
+    }
+  }
+
+  match change {
+    :insert(parent, key, value) => _ = notes.insert(parent, key, value) catch _ { return }
+    :set_value(id, value) => if edit notes.get(id) is some(stored) { stored = value }
+    :remove(id, now) => _ = notes.remove(id, now)
+    :restore(id, if_gone, if_taken) => _ = notes.restore(id, if_gone, if_taken) catch _ { return }
+    :restore_numbered(id) => _ = notes.restore(id, :refuse, :rename_by(numbered)) catch _ { return }
+    :restore_to(id, parent, key) => _ = notes.restore_to(id, parent, key) catch _ { return }
+    :purge(id) => _ = notes.purge(id)
+    :purge_older_than(age, now) => _ = notes.purge_older_than(age, now)
+    :purge_to_weight(limit) => _ = notes.purge_to_weight(limit)
+  }
+}
+
+// Makes a change, unless it's a restore or a purge that would take the spared parcel.
+fn apply_sparing(edit notes: Notes, change: Change, spared: ParcelId) {
+  claim if (old notes).parcel(spared) is not none { keeps_whole_parcel(notes, old notes, spared) }
+
+  if is_bulk_purge(change) {
+    var purged = copy notes
+    apply(edit purged, change)
+    if purged.parcel(spared) is not none { notes = purged }
+  } else if not is_aimed_at(change, spared) {
+    apply(edit notes, change)
+  }
+}
+
+fn is_aimed_at(change: Change, parcel: ParcelId) -> Bool {
+  match change {
+    :restore(id, _, _) | :restore_numbered(id) | :restore_to(id, _, _) | :purge(id) => id == parcel
+    else => false
+  }
+}
+
+fn is_bulk_purge(change: Change) -> Bool { change is :purge_older_than(_, _) | :purge_to_weight(_) }
+
+// Whether a parcel has just the entries that it had, with the same values and nesting.
+spec fn keeps_whole_parcel(notes: Notes, before: Notes, parcel: ParcelId) -> Bool {
+  notes.keeps_parcel(before, parcel) and every id: EntryId {
+    if before.parcel_of(id) == parcel or notes.parcel_of(id) == parcel {
+      notes.keeps_entry(before, id)
+    }
+  }
+}
 
 // What was removed can be had back, whatever happens to the other entries and parcels meanwhile. It
 // only takes a live parent and a free key.
@@ -30,11 +90,35 @@ pub fn remove_then_restore_later(
     }
   }
 
+  // The entries are nested as they were, and nothing else has turned up among them.
+  claim if result { notes.is_at(top, parent, key) }
+  claim if result {
+    every id: EntryId {
+      if (old notes).is_within(id, top) and id != top {
+        notes.place_of(id) == (old notes).place_of(id)
+      }
+    }
+  }
+
+  claim if result {
+    every id: EntryId {
+      if notes.place_of(id) is some(place) and (old notes).is_within(place.parent, top) {
+        (old notes).is_within(id, top) and id != top
+      }
+    }
+  }
+
   parcel = notes.remove(top, now) else return false
   for change in changes {
+    invariant notes.parcel(parcel)?.top == top
+    invariant every id: EntryId {
+      (notes.parcel_of(id) == parcel) == (old notes).is_within(id, top)
+    }
+
     invariant every id: EntryId {
       if (old notes).is_within(id, top) {
-        notes.parcel_of(id) == parcel and notes.value_of(id) == (old notes).get(id)
+        notes.value_of(id) == (old notes).get(id)
+          and (id == top or notes.keeps_place(old notes, id))
       }
     }
 
@@ -45,43 +129,18 @@ pub fn remove_then_restore_later(
   true
 }
 
-// Makes a change, unless it's a restore or a purge of the spared parcel.
-fn apply_sparing(edit notes: Notes, change: Change, spared: ParcelId) {
-  claim if (old notes).parcel(spared) is not none { notes.keeps_parcel(old notes, spared) }
-  claim every id: EntryId {
-    if (old notes).parcel_of(id) == spared { notes.keeps_entry(old notes, id) }
-  }
-
-  match change {
-    :insert(parent, key, value) => _ = notes.insert(parent, key, value) catch _ { return }
-    :remove(id, now) => _ = notes.remove(id, now)
-    :restore(id, if_gone, if_taken) => if id != spared {
-      notes.restore(id, if_gone, if_taken) catch _ { return }
-    }
-    :restore_numbered(id) => if id != spared {
-      notes.restore(id, :refuse, :rename_by(numbered)) catch _ { return }
-    }
-    :purge(id) => if id != spared { notes.purge(id) }
-  }
-}
-
-// No change but its own removal, or an ancestor's, disturbs a live entry.
-pub fn live_entry_is_safe(
-  edit notes: Notes,
-  id: EntryId,
-  change: Change,
-  age: Duration,
-  now: Moment,
-  limit: Size,
-) {
+// No change but its own removal, or an ancestor's, disturbs a live entry. Only a caller who sets
+// its value changes that.
+pub fn live_entry_is_safe(edit notes: Notes, id: EntryId, change: Change) {
   claim if (old notes).has(id)
       and not (change is :remove(top, _) and (old notes).is_within(id, top)) {
-    notes.has(id) and notes.get(id) == (old notes).get(id) and notes.keeps_place(old notes, id)
+    notes.has(id)
+      and notes.keeps_place(old notes, id)
+      and (notes.get(id) == (old notes).get(id)
+        or (change is :set_value(target, value) and target == id and notes.get(id) == value))
   }
 
-  apply_sparing(edit notes, change, ParcelId { number: 0 })
-  notes.purge_older_than(age, now)
-  notes.purge_to_weight(limit)
+  apply(edit notes, change)
 }
 
 // A restore with `:rename_by` only leaves a key in the way if the function repeats itself, and
