@@ -34,6 +34,11 @@ pub type Bin<K: Key + Copy + Owned> {
   claim every entry in @by_age.entries() {
     @parcels.get(ParcelId { number: entry.key.1 })?.removed_at == entry.key.0
   }
+  claim every pub method {
+    every id: ParcelId {
+      if (old self).has_issued(id) { @has_issued(id) }
+    }
+  }
 
 pub fn Bin.new() -> Bin<K> {
   Bin { parcels: Map(), by_top: Map(), by_age: SortedMap.new(), weight: 0, next_number: 1 }
@@ -48,6 +53,7 @@ pub fn Bin.add(
   weight: Weight,
 ) -> ParcelId {
   proved require not @by_top.has(top)
+  claim not (old self).has_issued(result) and @has_issued(result)
   claim not (old @parcels).has(result) and @by_top.get(top) == result
   claim @parcels.get(result)
     == Parcel<K> { id: result, top, origin: old origin, removed_at, size, weight }
@@ -92,6 +98,9 @@ pub fn Bin.oldest_first(self) -> List<Parcel<K>> {
     @parcels.get(ParcelId { number }) else panic("only parcels are indexed")
   })
 }
+
+// Whether an id is among those that have been given out, even if its parcel has since left.
+pub spec fn Bin.has_issued(self, id: ParcelId) -> Bool { id.number < @next_number }
 
 // Whether one parcel was removed at an earlier time than another, or at the same time but first.
 pub spec fn is_older<K>(a: Parcel<K>, b: Parcel<K>) -> Bool {

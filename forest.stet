@@ -35,6 +35,11 @@ pub type Forest<K: Key + Copy + Owned> { nodes: Map<EntryId, Node<K>>, next_numb
       @nodes.get(child_id) is some(child) and child.place == Place { parent: id, key }
     }
   }
+  claim every pub method {
+    every id: EntryId {
+      if (old self).has_issued(id) { @has_issued(id) }
+    }
+  }
 
 pub fn Forest.new() -> Forest<K> {
   var nodes = Map<EntryId, Node<K>>()
@@ -90,6 +95,7 @@ pub fn Forest.path_of(self, id: EntryId) -> List<K> {
 pub fn Forest.add(edit self, take place: Place<K>) -> EntryId {
   require @has(place.parent)
   proved require @child(place.parent, place.key) is none
+  claim not (old self).has_issued(result) and @has_issued(result)
 
   id = EntryId { number: @next_number }
   @next_number += 1
@@ -253,6 +259,9 @@ pub spec fn Forest.is_within(self, id: EntryId, ancestor: EntryId) -> Bool {
   @has(id)
     and (id == ancestor or (@place_of(id) is some(place) and @is_within(place.parent, ancestor)))
 }
+
+// Whether an id is among those that have been given out, even if its node has since been deleted.
+pub spec fn Forest.has_issued(self, id: EntryId) -> Bool { id.number < @next_number }
 
 spec fn Forest.depth_of(self, id: EntryId) -> Int { @nodes.get(id)?.depth else 0 }
 

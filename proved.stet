@@ -16,6 +16,7 @@ pub type Change =
   | purge_to_weight(Size)
 
 fn apply(edit notes: Notes, change: Change) {
+  claim notes.keeps_ids_retired(old notes)
   claim every id: ParcelId {
     if (old notes).parcel(id) is not none {
       if notes.parcel(id) is none {
@@ -125,7 +126,17 @@ pub fn remove_then_restore_later(
     apply_sparing(edit notes, change, parcel)
   }
 
+  spec before = notes
   notes.restore_to(parcel, parent, key) catch _ { return false }
+
+  // The restore puts nothing under the parcel's entries that wasn't in the parcel.
+  prove not (old notes).is_within(parent, top)
+  prove every id: EntryId {
+    if id != top and notes.place_of(id) is some(place) {
+      before.parcel_of(id) == before.parcel_of(place.parent)
+    }
+  }
+
   true
 }
 
@@ -141,6 +152,57 @@ pub fn live_entry_is_safe(edit notes: Notes, id: EntryId, change: Change) {
   }
 
   apply(edit notes, change)
+}
+
+// An id that was ever in use is never given to a new entry or parcel, whatever has happened since.
+pub fn ids_are_never_reused(
+  edit notes: Notes,
+  changes: [Change],
+  parent: EntryId,
+  key: Text,
+  now: Moment,
+) -> (EntryId, ParcelId) {
+  claim if succeeds {
+    not (old notes).holds(result.0) and (old notes).parcel(result.1) is none
+  }
+
+  for change in changes {
+    invariant notes.keeps_ids_retired(old notes)
+
+    apply(edit notes, change)
+  }
+
+  entry = notes.insert(parent, key, "")
+  (entry, notes.remove(entry, now) else panic("it was just inserted"))
+}
+
+// Once a parcel's parent has been purged, no later entry is ever taken for that parent.
+pub fn orphan_is_never_adopted(
+  edit notes: Notes,
+  parent_parcel: ParcelId,
+  orphan: ParcelId,
+  changes: [Change],
+) {
+  claim if (old notes).parcel(orphan) is some(parcel)
+      and (old notes).parcel_of(parcel.origin.parent) == parent_parcel {
+    fails :no_such_parent or fails :no_such_parcel
+  }
+
+  notes.purge(parent_parcel)
+  for change in changes {
+    invariant notes.keeps_ids_retired(old notes)
+    invariant every id: EntryId {
+      if (old notes).parcel_of(id) == parent_parcel { notes.is_retired_entry(id) }
+    }
+
+    invariant (old notes).parcel(orphan) is none
+      or notes.parcel(orphan) is none
+      or notes.keeps_parcel(old notes, orphan)
+
+    apply(edit notes, change)
+  }
+
+  notes.restore(orphan)
 }
 
 // A restore with `:rename_by` only leaves a key in the way if the function repeats itself, and

@@ -71,6 +71,8 @@ pub type TrashMap<K: Key + Copy + Owned, V: Owned> {
   claim every id: EntryId {
     @trash.by_top.has(id) == (@forest.top_of(id) == id and id != root)
   }
+  // A parcel finds its parent by id, so an id that has left the map must never come back.
+  claim every pub method except [get] { @keeps_ids_retired(old self) }
 
 // Returns an empty map. `weigh` is called on each value as it goes into the trash.
 pub fn TrashMap.new(take weigh: fn(V) -> Size = one_each) -> TrashMap<K, V> {
@@ -400,7 +402,7 @@ pub fn TrashMap.purge_older_than(
   var purged = List<Purged<K, V>>()
   while @trash.oldest() is some(oldest) and now - oldest.removed_at > age {
     decreases @trash.parcels.size
-    invariant @has_only_lost_parcels(old self)
+    invariant @has_only_lost_parcels(old self) and @keeps_ids_retired(old self)
     invariant every id: ParcelId {
       if (old self).parcel(id) is some(parcel) and @parcel(id) is none {
         now - parcel.removed_at > age
@@ -427,7 +429,7 @@ pub fn TrashMap.purge_to_weight(edit self, limit: Size) -> ignorable List<Purged
   var purged = List<Purged<K, V>>()
   while @trash.weight > limit {
     decreases @trash.parcels.size
-    invariant @has_only_lost_parcels(old self)
+    invariant @has_only_lost_parcels(old self) and @keeps_ids_retired(old self)
     invariant match purged.last() {
       some(last) =>
         @has_purged_through(old self, last.parcel) and @trash_weight() + last.parcel.weight > limit
@@ -563,6 +565,30 @@ pub spec fn TrashMap.has_purged_through(self, before: TrashMap<K, V>, last: Parc
       (@parcel(id) is none) == (id == last.id or is_older(parcel, last))
     }
   }
+}
+
+// Whether an entry has been purged. Its id was given out once, and is no longer in use.
+pub spec fn TrashMap.is_retired_entry(self, id: EntryId) -> Bool {
+  @forest.has_issued(id) and not @holds(id)
+}
+
+// Whether a parcel has been restored or purged.
+pub spec fn TrashMap.is_retired_parcel(self, id: ParcelId) -> Bool {
+  @trash.has_issued(id) and @parcel(id) is none
+}
+
+// Whether each id that has left the map is retired, and each that was retired still is.
+pub spec fn TrashMap.keeps_ids_retired(self, before: TrashMap<K, V>) -> Bool {
+  (every id: EntryId {
+    if before.is_retired_entry(id) or (before.holds(id) and not @holds(id)) {
+      @is_retired_entry(id)
+    }
+  })
+    and every id: ParcelId {
+      if before.is_retired_parcel(id) or (before.parcel(id) is not none and @parcel(id) is none) {
+        @is_retired_parcel(id)
+      }
+    }
 }
 
 // Whether an entry is `ancestor` itself, or is somewhere under it.
