@@ -195,6 +195,7 @@ pub fn Forest.delete(edit self, top: EntryId) -> List<EntryId> {
   require @has(top)
   proved require top != root and @top_of(top) == top
   claim every id: EntryId { result.has(id) == ((old self).top_of(id) == top) }
+  claim has_no_repeats(result)
   claim every id: EntryId {
     if (old self).top_of(id) == top {
       not @has(id)

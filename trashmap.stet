@@ -363,6 +363,7 @@ pub fn TrashMap.restore_to(
 // Takes one parcel out of the trash for good. Returns none if it isn't there.
 pub fn TrashMap.purge(edit self, id: ParcelId) -> ignorable Purged<K, V>? {
   claim identical(result?.parcel, (old self).parcel(id))
+  claim if result is some(purged) { (old self).has_parcel_as(purged) }
   claim @trash_weight() == (old self).trash_weight() - (result?.parcel.weight else 0)
   claim if result is not none { @trash.parcels.size < old @trash.parcels.size }
   claim @parcel(id) is none and @has_only_lost_parcels(old self)
@@ -372,6 +373,10 @@ pub fn TrashMap.purge(edit self, id: ParcelId) -> ignorable Purged<K, V>? {
   entries = @forest.delete(parcel.top)
   var values = List<(EntryId, V)>()
   for at, entry in entries {
+    invariant values.size == at and every i in 0..at {
+      values[i].0 == entries[i] and identical(some(values[i].1), (old @values).get(entries[i]))
+    }
+
     invariant every each: EntryId {
       if entries[..at].has(each) {
         not @values.has(each)
@@ -392,7 +397,7 @@ pub fn TrashMap.purge_older_than(
   age: Duration,
   now: Moment,
 ) -> ignorable List<Purged<K, V>> {
-  claim @has_only_lost_parcels(old self)
+  claim @has_only_lost_parcels(old self) and @has_handed_back(old self, result)
   claim every id: ParcelId {
     if (old self).parcel(id) is some(parcel) {
       (@parcel(id) is none) == (now - parcel.removed_at > age)
@@ -403,6 +408,11 @@ pub fn TrashMap.purge_older_than(
   while @trash.oldest() is some(oldest) and now - oldest.removed_at > age {
     decreases @trash.parcels.size
     invariant @has_only_lost_parcels(old self) and @keeps_ids_retired(old self)
+    invariant @has_handed_back(old self, purged)
+    invariant every each in purged {
+      every _, left in @trash.parcels { is_older(each.parcel, left) }
+    }
+
     invariant every id: ParcelId {
       if (old self).parcel(id) is some(parcel) and @parcel(id) is none {
         now - parcel.removed_at > age
@@ -418,6 +428,7 @@ pub fn TrashMap.purge_older_than(
 // Purges the oldest parcels, until those that are left weigh no more than `limit` in all.
 pub fn TrashMap.purge_to_weight(edit self, limit: Size) -> ignorable List<Purged<K, V>> {
   claim @trash_weight() <= limit and @has_only_lost_parcels(old self)
+  claim @has_handed_back(old self, result)
 
   // It stops as soon as it can: the newest parcel that it took wouldn't have fitted.
   claim match result.last() {
@@ -430,6 +441,11 @@ pub fn TrashMap.purge_to_weight(edit self, limit: Size) -> ignorable List<Purged
   while @trash.weight > limit {
     decreases @trash.parcels.size
     invariant @has_only_lost_parcels(old self) and @keeps_ids_retired(old self)
+    invariant @has_handed_back(old self, purged)
+    invariant every each in purged {
+      every _, left in @trash.parcels { is_older(each.parcel, left) }
+    }
+
     invariant match purged.last() {
       some(last) =>
         @has_purged_through(old self, last.parcel) and @trash_weight() + last.parcel.weight > limit
@@ -555,6 +571,35 @@ pub spec fn TrashMap.has_only_lost_parcels(self, before: TrashMap<K, V>) -> Bool
       } else {
         @keeps_entry(before, each)
       }
+    }
+}
+
+// Whether `purged` describes a parcel in the trash, and has each of its entries' values just once.
+pub spec fn TrashMap.has_parcel_as(self, purged: Purged<K, V>) -> Bool {
+  @parcel(purged.parcel.id) == purged.parcel
+    and purged.values.all_distinct(pair => pair.0)
+    and (every pair in purged.values {
+      @parcel_of(pair.0) == purged.parcel.id and identical(@value_of(pair.0), some(pair.1))
+    })
+    and every id: EntryId {
+      if @parcel_of(id) == purged.parcel.id {
+        any pair in purged.values { pair.0 == id }
+      }
+    }
+}
+
+// Whether a list has just the parcels that are gone, with all of their values, oldest first.
+pub spec fn TrashMap.has_handed_back(self, before: TrashMap<K, V>, purged: [Purged<K, V>]) -> Bool {
+  (every each in purged {
+    before.has_parcel_as(each) and @parcel(each.parcel.id) is none
+  })
+    and (every id: ParcelId {
+      if before.parcel(id) is not none and @parcel(id) is none {
+        any each in purged { each.parcel.id == id }
+      }
+    })
+    and every j in 0..purged.size {
+      every i in 0..j { is_older(purged[i].parcel, purged[j].parcel) }
     }
 }
 
