@@ -73,6 +73,18 @@ pub type TrashMap<K: Key + Copy + Owned, V: Owned> {
   }
   // A parcel finds its parent by id, so an id that has left the map must never come back.
   claim every pub method except [get] { @keeps_ids_retired(old self) }
+  // Only a removal disturbs a live entry.
+  claim every pub method except [get, remove] {
+    every id: EntryId {
+      if (old self).has(id) { @keeps_entry(old self, id) }
+    }
+  }
+  // Only a purge destroys a value.
+  claim every pub method except [get, purge, purge_older_than, purge_to_weight] {
+    every id: EntryId {
+      if (old self).holds(id) { identical(@value_of(id), (old self).value_of(id)) }
+    }
+  }
 
 // Returns an empty map. `weigh` is called on each value as it goes into the trash.
 pub fn TrashMap.new(take weigh: fn(V) -> Size = one_each) -> TrashMap<K, V> {
