@@ -325,3 +325,9 @@ pub proof fn Forest.too_many_keys_repeat(self, parent: EntryId, keys: [K]) {
 
   if keys.all_distinct(key => key) { pigeonhole(keys, key => key, @nodes[parent].children.keys()) }
 }
+
+pub proof fn same_ids_are_permutation(a: [EntryId], b: [EntryId]) {
+  require has_no_repeats(a) and has_no_repeats(b)
+  require every id: EntryId { a.has(id) == b.has(id) }
+  claim is_permutation(a, b)
+}

@@ -135,6 +135,8 @@ pub fn remove_then_restore_later(
     if id != top and notes.place_of(id) is some(place) {
       before.parcel_of(id) == before.parcel_of(place.parent)
     }
+  } by {
+    notes.shares_parcel_with_parent(before, id)
   }
 
   true

@@ -8,7 +8,7 @@ must only panic explicitly
 must terminate
 
 import ./bin { Bin, is_older }
-import ./forest { Forest }
+import ./forest { Forest, has_no_repeats, same_ids_are_permutation }
 import ./ids
 
 pub type EntryId = ids.EntryId
@@ -73,6 +73,7 @@ pub type TrashMap<K: Key + Copy + Owned, V: Owned> {
   }
   // A parcel finds its parent by id, so an id that has left the map must never come back.
   claim every pub method except [get] { @keeps_ids_retired(old self) }
+  claim every pub method except [get] { identical(@weigh, old @weigh) }
   // Only a removal disturbs a live entry.
   claim every pub method except [get, remove] {
     every id: EntryId {
@@ -89,6 +90,7 @@ pub type TrashMap<K: Key + Copy + Owned, V: Owned> {
 // Returns an empty map. `weigh` is called on each value as it goes into the trash.
 pub fn TrashMap.new(take weigh: fn(V) -> Size = one_each) -> TrashMap<K, V> {
   claim every id: EntryId { result.holds(id) == (id == root) }
+  claim identical(result.weigh, weigh)
 
   TrashMap { forest: Forest.new(), values: Map(), trash: Bin.new(), weigh, size: 0 }
 }
@@ -203,19 +205,37 @@ pub fn TrashMap.remove(edit self, id: EntryId, now: Moment) -> ignorable ParcelI
       and (old self).is_at(id, made.origin.parent, made.origin.key)
   }
 
+  claim if result is some(parcel) and @parcel(parcel) is some(made) {
+    entries = (old self).entries_within(id)
+    made.size == entries.size and made.weight == entries.sum(each => (old self).weight_of(each))
+  }
+
   claim every other: ParcelId { result == other or @keeps_parcel(old self, other) }
 
   origin = copy try @place_of(id)
 
   // This runs the caller's code, so it comes before any change, in case that panics.
-  weight = @forest.branch(id).sum(entry => i128(@weigh(@values[entry])))
+  weight = @weigh_branch(id)
   branch = @forest.detach(id)
 
   // No entry was in a tree with this top before, so the new parcel gets only the branch.
   prove every each: EntryId { (old @forest).top_of(each) != id }
 
+  proof same_ids_are_permutation(branch, (old self).entries_within(id))
+  proof permutation_size(branch, (old self).entries_within(id))
   @size = Size.of(@size - branch.size) else panic("each of those entries was counted as live")
   @trash.add(id, origin, now, branch.size, weight)
+}
+
+// Returns what an entry and everything under it weigh.
+fn TrashMap.weigh_branch(self, top: EntryId) -> Weight {
+  proved require @has(top) and top != root
+  claim result == @entries_within(top).sum(each => @weight_of(each))
+
+  branch = @forest.branch(top)
+  proof same_ids_are_permutation(branch, @entries_within(top))
+  proof permutation_sum(branch, @entries_within(top), each => @weight_of(each))
+  branch.sum(entry => i128(@weigh(@values[entry])))
 }
 
 // Returns the total weight of the parcels in the trash.
@@ -653,6 +673,18 @@ pub spec fn TrashMap.is_within(self, id: EntryId, ancestor: EntryId) -> Bool {
   @forest.is_within(id, ancestor)
 }
 
+// An entry and all that are under it.
+pub spec fn TrashMap.entries_within(self, top: EntryId) -> [EntryId] {
+  claim has_no_repeats(result)
+
+  @values.keys().filter(id => @is_within(id, top))
+}
+
+// What the map's weighing function gives for an entry's value.
+pub spec fn TrashMap.weight_of(self, id: EntryId) -> Int {
+  if @value_of(id) is some(value) { @weigh(value) } else { 0 }
+}
+
 // Whether an entry is in the map at all, either live or in the trash.
 pub spec fn TrashMap.holds(self, id: EntryId) -> Bool { @forest.has(id) }
 
@@ -680,4 +712,10 @@ pub spec fn TrashMap.keeps_values(self, before: TrashMap<K, V>) -> Bool {
 
 pub spec fn TrashMap.keeps_parcel(self, before: TrashMap<K, V>, id: ParcelId) -> Bool {
   identical(@parcel(id), before.parcel(id))
+}
+
+// A live entry that has kept its place was in the same parcel as its parent, or in none like it.
+pub proof fn TrashMap.shares_parcel_with_parent(self, before: TrashMap<K, V>, id: EntryId) {
+  require @keeps_place(before, id)
+  claim if @place_of(id) is some(place) { before.parcel_of(id) == before.parcel_of(place.parent) }
 }
