@@ -212,10 +212,11 @@ pub fn TrashMap.remove(edit self, id: EntryId, now: Moment) -> ignorable ParcelI
 
   claim every other: ParcelId { result == other or @keeps_parcel(old self, other) }
 
-  origin = copy try @place_of(id)
+  // Weighing runs the caller's code, so it comes before any change, in case that panics.
+  claim before Forest.detach(_, _) { TrashMap.weigh_branch returned _ }
 
-  // This runs the caller's code, so it comes before any change, in case that panics.
-  weight = @weigh_branch(id)
+  origin = copy try @place_of(id)
+  weight = @weigh_branch(id, proof_only(old self))
   branch = @forest.detach(id)
 
   // No entry was in a tree with this top before, so the new parcel gets only the branch.
@@ -227,8 +228,10 @@ pub fn TrashMap.remove(edit self, id: EntryId, now: Moment) -> ignorable ParcelI
   @trash.add(id, origin, now, branch.size, weight)
 }
 
-// Returns what an entry and everything under it weigh.
-fn TrashMap.weigh_branch(self, top: EntryId) -> Weight {
+// Returns what an entry and everything under it weigh. Its caller has to prove that the map is
+// still as it was at the start of the call, so that a panic in `weigh` can't leave half a change.
+fn TrashMap.weigh_branch(self, top: EntryId, at_start: ProofOnly<TrashMap<K, V>>) -> Weight {
+  proved require identical(self, at_start)
   proved require @has(top) and top != root
   claim result == @entries_within(top).sum(each => @weight_of(each))
 

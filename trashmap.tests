@@ -396,3 +396,16 @@ test "weights add up to more than an Int can hold" {
   expect files.trash_weight() == i128(1 << 56) * 256
   expect keys_of(files.purge_to_weight(1 << 56)) == ["top"] and files.trash_weight() == 0
 }
+
+fn weigh_unless_negative(value: Int) -> Size { Size.of(value) else panic("a negative weight") }
+
+test "only a removal runs the weighing function, and only on what it removes" {
+  var files = Files.new(weigh_unless_negative)
+  docs = files.insert(root, "docs", -1)
+  plan = files.insert(docs, "plan", 2)
+  files.restore(remove_on(edit files, plan, 0))
+  files.remove(plan, day(1))
+
+  expect files.remove(root, day(2)) is none and files.trash_weight() == 2
+  expect keys_of(files.purge_to_weight(1)) == ["plan"]
+}
