@@ -94,6 +94,13 @@ pub fn Bin.oldest(self) -> read Parcel<K>? {
 }
 
 pub fn Bin.oldest_first(self) -> List<Parcel<K>> {
+  claim every listed in result { @parcels.get(listed.id) == listed }
+  claim every _, parcel in @parcels { result.has(parcel) }
+  claim every j in 0..result.size {
+    every i in 0..j { is_older(result[i], result[j]) }
+  }
+
+  proof @by_age.is_ascending_when_valid()
   @by_age.iter().map(((_, number), _) => {
     @parcels.get(ParcelId { number }) else panic("only parcels are indexed")
   })

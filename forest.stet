@@ -309,7 +309,7 @@ proof fn Forest.within_is_below(self, id: EntryId, ancestor: EntryId) {
   if id != ancestor and @place_of(id) is some(place) { @within_is_below(place.parent, ancestor) }
 }
 
-proof fn Forest.tree_is_branch(self, id: EntryId, top: EntryId) {
+pub proof fn Forest.tree_is_branch(self, id: EntryId, top: EntryId) {
   require @top_of(top) == top
   claim @is_within(id, top) == (@top_of(id) == top)
   decreases @depth_of(id)

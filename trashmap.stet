@@ -212,6 +212,15 @@ pub fn TrashMap.remove(edit self, id: EntryId, now: Moment) -> ignorable ParcelI
 
   claim every other: ParcelId { result == other or @keeps_parcel(old self, other) }
 
+  // Of two parcels with the same time, the one that was removed first is older.
+  claim if result is some(parcel) and @parcel(parcel) is some(made) {
+    every other: ParcelId {
+      if (old self).parcel(other) is some(earlier) {
+        is_older(earlier, made) == (earlier.removed_at <= now)
+      }
+    }
+  }
+
   // Weighing runs the caller's code, so it comes before any change, in case that panics.
   claim before Forest.detach(_, _) { TrashMap.weigh_branch returned _ }
 
@@ -245,11 +254,38 @@ fn TrashMap.weigh_branch(self, top: EntryId, at_start: ProofOnly<TrashMap<K, V>>
 pub fn TrashMap.trash_weight(self) -> Weight { @trash.weight }
 
 // Describes every parcel in the trash, oldest first.
-pub fn TrashMap.parcels(self) -> List<Parcel<K>> { @trash.oldest_first() }
+pub fn TrashMap.parcels(self) -> List<Parcel<K>> {
+  claim every listed in result { @parcel(listed.id) == listed }
+  claim every id: ParcelId {
+    if @parcel(id) is some(parcel) { result.has(parcel) }
+  }
+
+  claim every j in 0..result.size {
+    every i in 0..j { is_older(result[i], result[j]) }
+  }
+
+  @trash.oldest_first()
+}
 
 // Shows what's in a parcel, with each parent before its children.
 pub fn TrashMap.contents(self, id: ParcelId) -> List<TrashedEntry<K, V>>? {
+  claim (result is none) == (@parcel(id) is none)
+  claim if result is some(entries) {
+    (every entry in entries {
+      @parcel_of(entry.id) == id and identical(@value_of(entry.id), some(entry.value))
+    })
+      and every each: EntryId {
+        if @parcel_of(each) == id {
+          any entry in entries { entry.id == each }
+        }
+      }
+  }
+
   parcel = try @parcel(id)
+  prove every each: EntryId { @is_within(each, parcel.top) == (@parcel_of(each) == id) } by {
+    @forest.tree_is_branch(each, parcel.top)
+  }
+
   @forest.branch(parcel.top).map(entry => TrashedEntry<K, V> {
     id: entry,
     place: @forest.place_of(entry) else parcel.origin,
