@@ -119,9 +119,23 @@ pub fn TrashMap.find(self, parent: EntryId, key: K) -> EntryId? {
 // Follows keys down from the root. An empty path leads to the root itself.
 pub fn TrashMap.find_path(self, path: [K]) -> EntryId? {
   claim if result is some(id) { @has(id) }
+  claim every id: EntryId { (result == id) == @has_path(id, path) }
 
   var at = root
-  for key in path { at = try @find(at, key) }
+  for done, key in path {
+    invariant every id: EntryId { (at == id) == @has_path(id, path[..done]) }
+
+    prove every id: EntryId {
+      if @has_path(id, path) {
+        any above: EntryId { @has_path(above, path[..done + 1]) }
+      }
+    } by {
+      @path_has_prefix(id, path, done + 1)
+    }
+
+    at = try @find(at, key)
+  }
+
   at
 }
 
@@ -537,6 +551,16 @@ pub spec fn TrashMap.is_at(self, id: EntryId, parent: EntryId, key: K) -> Bool {
   @place_of(id) is some(place) and place.parent == parent and place.key == key
 }
 
+// Whether these are the keys of a live entry's ancestors, from the top down, and then its own.
+pub spec fn TrashMap.has_path(self, id: EntryId, path: [K]) -> Bool {
+  decreases path.size
+
+  key = path.last() else return id == root
+  @place_of(id) is some(place)
+    and place.key == key
+    and @has_path(place.parent, path[..path.size - 1])
+}
+
 // Whether a parent is live, and none of its live children has this key.
 pub spec fn TrashMap.is_free(self, parent: EntryId, key: K) -> Bool {
   @has(parent) and @find(parent, key) is none
@@ -757,4 +781,14 @@ pub spec fn TrashMap.keeps_parcel(self, before: TrashMap<K, V>, id: ParcelId) ->
 pub proof fn TrashMap.shares_parcel_with_parent(self, before: TrashMap<K, V>, id: EntryId) {
   require @keeps_place(before, id)
   claim if @place_of(id) is some(place) { before.parcel_of(id) == before.parcel_of(place.parent) }
+}
+
+proof fn TrashMap.path_has_prefix(self, id: EntryId, path: [K], size: Int) {
+  require @has_path(id, path) and 0 <= size <= path.size
+  claim any above: EntryId { @has_path(above, path[..size]) }
+  decreases path.size
+
+  if size < path.size and @place_of(id) is some(place) {
+    @path_has_prefix(place.parent, path[..path.size - 1], size)
+  }
 }
