@@ -212,8 +212,6 @@ pub fn orphan_is_never_adopted(
 pub proof fn numbered_never_repeats(key: Text, first: Int, second: Int) {
   require first != second
   claim numbered(key, first) != numbered(key, second)
-
-  distinct_ints_print_differently(first, second)
 }
 
 // No lookup shows an entry that's in the trash, or is held up by one.

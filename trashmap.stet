@@ -260,7 +260,6 @@ fn TrashMap.weigh_branch(self, top: EntryId, at_start: ProofOnly<TrashMap<K, V>>
 
   branch = @forest.branch(top)
   proof same_ids_are_permutation(branch, @entries_within(top))
-  proof permutation_sum(branch, @entries_within(top), each => @weight_of(each))
   branch.sum(entry => i128(@weigh(@values[entry])))
 }
 
