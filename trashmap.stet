@@ -264,7 +264,11 @@ fn TrashMap.weigh_branch(self, top: EntryId, at_start: ProofOnly<TrashMap<K, V>>
 }
 
 // Returns the total weight of the parcels in the trash.
-pub fn TrashMap.trash_weight(self) -> Weight { @trash.weight }
+pub fn TrashMap.trash_weight(self) -> Weight {
+  claim result == @trash.parcels.values().sum(parcel => parcel.weight)
+
+  @trash.weight
+}
 
 // Describes every parcel in the trash, oldest first.
 pub fn TrashMap.parcels(self) -> List<Parcel<K>> {
@@ -776,7 +780,7 @@ pub spec fn TrashMap.keeps_parcel(self, before: TrashMap<K, V>, id: ParcelId) ->
   identical(@parcel(id), before.parcel(id))
 }
 
-// A live entry that has kept its place was in the same parcel as its parent, or in none like it.
+// If a live entry has kept its place, it and its parent were both live or both in one parcel.
 pub proof fn TrashMap.shares_parcel_with_parent(self, before: TrashMap<K, V>, id: EntryId) {
   require @keeps_place(before, id)
   claim if @place_of(id) is some(place) { before.parcel_of(id) == before.parcel_of(place.parent) }
