@@ -14,9 +14,12 @@
 3. Restoring a parcel brings back exactly what was removed with it. What I removed earlier stays in
    the trash.
 4. Nothing that I add or restore overwrites a live entry, and a refusal changes nothing.
-5. A parcel goes back where it was if it can. It's only renamed or relocated if I asked for that.
-6. A purge takes whole parcels, only the ones that I asked for, and nothing that's live. Nothing
-   else ever destroys a value.
+5. A parcel goes back where it was if it can. Otherwise it's renamed or relocated just as I asked,
+   or else it's refused, and I'm told what's in the way.
+6. A purge takes whole parcels, only the ones that I asked for, and nothing that's live. It hands
+   back all of their values, and nothing else ever destroys one.
+7. An id is never given out twice, so a parcel never turns up under an unrelated entry.
+8. A parcel weighs what its entries do, and a panic in my weighing function leaves the map as it was.
 
 ## Other rules
 - A parcel's age counts from the time that was passed to `remove`, even if the clock was set back.

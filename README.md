@@ -62,21 +62,43 @@ A refused call changes nothing, and fails with a `Refusal`: `:key_taken(holder)`
 `insert`, `get` and `find` take constant time on average. A removal, a restore or a purge takes time in proportion to the parcel's size, and `:rename_by` adds a try for each key that's taken. Nesting can be any depth.
 
 ## What's proved
-- No lookup shows a trashed entry, and an insert or a `restore_to` is only refused for its key if a live entry has that key.
+**Lookups**
+- No lookup shows a trashed entry, and an insert or a restore is only refused for its key if a live entry has that key.
+- `find`, `find_path` and `children` find just the live entries that have that key, path or parent.
+- `parcels` lists each parcel once, oldest first. `contents` shows all of a parcel's entries with their values, and no others.
+
+**Removing**
 - A removal puts the entry and exactly its live descendants in a new parcel. Other entries and parcels stay as they were.
+- The parcel's size is the number of those entries. Its weight is the sum of what your weighing function gives for their values.
+- They're weighed before anything is changed, so a panic in your function can't leave half a removal.
+
+**Restoring**
 - A restore brings back exactly one parcel's entries, with their values and nesting. Earlier deletions stay in the trash.
-- No insert, restore or purge disturbs a live entry, and a refused call changes nothing.
-- A parcel goes back where it was whenever that place is free. It's only renamed or relocated if you gave that option.
-- A removed entry can be restored to any free place, after any inserts, removals, restores and single purges of other parcels (proved.stet).
-- A purge takes whole parcels, and leaves the rest as they were. By age, it takes exactly those that are too old. By weight, it takes the oldest, and stops as soon as the parcels' recorded weights add up to no more than the limit.
+- A parcel goes back where it was whenever that place is free. Otherwise it goes to the parent and key that your options ask for, and it's refused just when that place isn't free.
+- `:rename_by` takes the first free key that its function gives, and only gives up if the function repeats itself. `numbered` never does.
+- A refused insert or restore changes nothing, and its `Refusal` gives the true reason.
+- A removed entry can be restored to any free place, after any changes that don't restore or purge its own parcel. Those include purges by age and by weight, and values that are changed in place. It comes back with the same entries, values and nesting.
+
+**Purging**
+- A purge takes whole parcels, and leaves the rest as they were. By age, it takes exactly those that are too old. By weight, it takes the oldest, and stops as soon as the rest weigh no more than the limit.
+- It hands back each parcel that it took, oldest first, with each of its values once.
+
+**Every call**
+- Only a removal disturbs a live entry, and only a purge destroys a value, unless you change it yourself through `get`.
+- No entry's or parcel's id is given out twice. So once a parcel's parent has been purged, no later entry is taken for that parent.
 - Every call ends.
 
-The proofs are checked for maps from Int to Int and, apart from some lookups, from Text to Text. Those in proved.stet are for Text. They use the weighing and renaming functions that are in this package.
+### Where the proofs stop
+- They're checked for maps from Int to Int and, apart from some lookups, from Text to Text. Those about a series of calls are in proved.stet, and are for Text.
+- They use the weighing and renaming functions that are in this project, and suppose that those return. To have a rule proved for your own types and functions, claim it on a function of yours that calls the package.
+- They're about calls that return. A few assumptions about the package's own counts and indexes are checked at run time, and would panic if they were wrong.
 
 ## What's only tested
 These are tested with examples, and by comparing the package with a plain model over random histories:
-- which new key or parent `restore` picks, when it has to pick one
-- `size`, `path_of`, `parcels`, `contents`, a parcel's size and weight, and the values that a purge hands back
-- that the id of something purged, or of a restored parcel, is never given out again
+- the map's `size`, and the keys that `path_of` gives
+- the places that `contents` shows, and that it lists each entry once, after its parent
+- how `numbered` spells a key
 
-test/large.stet runs a million entries. A few assumptions about the package's own counts and indexes are checked at run time, and would panic if they were wrong.
+Only examples test the defaults (an entry weighs 1, and a restore refuses) and the words of a `Refusal`.
+
+No costs are proved. test/large.stet runs a million entries: deep, wide, in separate parcels, and in the way of a `:rename_by`.
