@@ -1,0 +1,67 @@
+#!/bin/sh
+# Releases a program that calls every method of the package, with its own types and functions, and
+# under both of the `must` lines that the package keeps. An importer's release checks our code again,
+# with less help from our claims, so it can refuse what `stet prove` passes here.
+# It starts in the package's folder.
+set -eu
+
+package=$PWD
+scratch=$(mktemp -d)
+trap 'rm -rf "$scratch"' EXIT
+
+stet new "$scratch/app" tool empty
+cd "$scratch/app"
+stet add "$package" me/trashmap
+
+cat > src/main.stet <<'END'
+must only panic explicitly
+must terminate
+
+import me/trashmap { TrashMap, root }
+
+data Name { text: Text, version: Int = 0 }
+unique type Blob { bytes: Size }  // The package can't copy these.
+
+fn blob_size(blob: Blob) -> Size { blob.bytes }
+fn versioned(name: Name, version: Int) -> Name { Name { ..name, version } }
+
+fn check(is_right: Bool) {
+  if not is_right { panic("the package gave a wrong answer") }
+}
+
+fn main() {
+  now = Clock.now()
+  name = Name { text: "a" }
+  var blobs = TrashMap<Name, Blob>.new(blob_size)
+  outer = blobs.insert(root, name, Blob { bytes: 1 })
+  inner = blobs.insert(outer, name, Blob { bytes: 2 })
+  check(blobs.has(inner) and blobs.get(inner)?.bytes == 2 and blobs.find(outer, name) == inner)
+  check(blobs.find_path([name, name]) == inner and blobs.path_of(inner) == [name, name])
+  check(blobs.place_of(inner)?.parent == outer and blobs.children(outer) == [inner])
+  check(blobs.obstacle(root, name) == :key_taken(outer))
+
+  first = blobs.remove(inner, now) else panic("inner is live")
+  second = blobs.remove(outer, now) else panic("outer is live")
+  check(blobs.parcels().size == 2 and blobs.trash_weight() == 3 and blobs.parcel_of(inner) == first)
+  check(blobs.parcel(first)?.top == inner and blobs.contents(first)?.size == 1)
+
+  newcomer = blobs.insert(root, name, Blob { bytes: 4 })
+  blobs.restore(second, if_key_taken: :rename_by(versioned))
+  blobs.restore_to(first, newcomer, name)
+  check(blobs.find(root, versioned(name, 1)) == outer and blobs.size == 3)
+
+  check(blobs.purge(blobs.remove(inner, now) else panic("inner is back")) is not none)
+  blobs.remove(outer, now - 2h)
+  blobs.remove(newcomer, now)
+  check(blobs.purge_older_than(1h, now).size == 1)
+  check(blobs.purge_to_weight(0).size == 1)
+}
+END
+
+# A release only checks the methods that the program calls, so a new one has to be called above.
+for method in $(sed -n 's/^pub fn TrashMap\.\([a-z_0-9]*\).*/\1/p' "$package/trashmap.stet"); do
+  grep -qF ".$method(" src/main.stet || { echo "The program never calls $method."; exit 1; }
+done
+
+stet release
+out/main
