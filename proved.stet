@@ -1,4 +1,10 @@
 // This file is only here for its proofs. It has no "pub module" line, so users can't import it.
+
+// A panic partway through a change could strand entries, so each lookup in the package is proved
+// safe. In trashmap.stet, this line would bind every importer's release too. That can't use our
+// claims to prove a guard, so it would fail.
+must only panic explicitly
+
 import ./trashmap { EntryId, IfKeyTaken, IfParentGone, ParcelId, TrashMap, numbered }
 
 pub type Notes = TrashMap<Text, Text>

@@ -3,8 +3,7 @@
 
 pub module
 
-// A panic partway through a change could strand entries, so each lookup and loop is proved safe.
-must only panic explicitly
+// proved.stet has `must only panic explicitly` for this module, and says why it can't be here.
 must terminate
 
 import ./bin { Bin, is_older }
