@@ -80,10 +80,10 @@ pub fn Forest.path_of(self, id: EntryId) -> List<K> {
   require @has(id)
 
   var keys = List<K>(), at = id
-  while @nodes[at].place is some(place) {
-    invariant @has(at)
-    decreases @nodes[at].depth
+  for climbed in 0..@nodes[id].depth {
+    invariant @has(at) and @nodes[at].depth == @nodes[id].depth - climbed
 
+    place = @nodes[at].place else never
     keys.push(place.key)
     at = place.parent
   }
@@ -113,21 +113,21 @@ pub fn Forest.branch(self, start: EntryId) -> List<EntryId> {
   claim every id: EntryId { result.has(id) == @is_within(id, start) }
   claim has_no_repeats(result)
 
-  var found: List<EntryId> = [start], done = 0
-  while done < found.size {
-    decreases @nodes.size - done
-    invariant 0 <= done <= found.size and has_no_repeats(found)
+  var found: List<EntryId> = [start]
+  for done in 0..@nodes.size {
+    invariant done <= found.size and has_no_repeats(found)
     invariant every id in found { @has(id) and @nodes[id].depth >= @nodes[start].depth }
     invariant every id: EntryId {
       found.has(id)
         == (id == start or (@place_of(id) is some(place) and found[..done].has(place.parent)))
     }
 
-    proof pigeonhole(found, id => id, @nodes.keys())
+    if done == found.size { break }
     found.append(@children(found[done]))
-    done += 1
   }
 
+  // No node is found twice, so there was a pass for each one.
+  proof pigeonhole(found, id => id, @nodes.keys())
   prove every id: EntryId { found.has(id) == @is_within(id, start) } by {
     @closed_set_is_branch(found, start, id)
   }

@@ -3,7 +3,8 @@
 
 pub module
 
-// proved.stet has `must only panic explicitly` for this module, and says why it can't be here.
+// An importer's release can't use our claims to show that a loop ends, so each loop is a `for`.
+// For the same reason, this module's `must only panic explicitly` is in proved.stet.
 must terminate
 
 import ./bin { Bin, is_older }
@@ -452,7 +453,7 @@ pub fn TrashMap.purge(edit self, id: ParcelId) -> ignorable Purged<K, V>? {
   claim identical(result?.parcel, (old self).parcel(id))
   claim if result is some(purged) { (old self).has_parcel_as(purged) }
   claim @trash_weight() == (old self).trash_weight() - (result?.parcel.weight else 0)
-  claim if result is not none { @trash.parcels.size < old @trash.parcels.size }
+  claim if result is not none { @trash.parcels.size == old @trash.parcels.size - 1 }
   claim @parcel(id) is none and @has_only_lost_parcels(old self)
   claim every other: ParcelId { other == id or @keeps_parcel(old self, other) }
 
@@ -492,8 +493,8 @@ pub fn TrashMap.purge_older_than(
   }
 
   var purged = List<Purged<K, V>>()
-  while @trash.oldest() is some(oldest) and now - oldest.removed_at > age {
-    decreases @trash.parcels.size
+  for taken in 0..@trash.parcels.size {
+    invariant @trash.parcels.size == old @trash.parcels.size - taken
     invariant @has_only_lost_parcels(old self) and @keeps_ids_retired(old self)
     invariant @has_handed_back(old self, purged)
     invariant every each in purged {
@@ -506,6 +507,8 @@ pub fn TrashMap.purge_older_than(
       }
     }
 
+    oldest = @trash.oldest() else panic("there's a parcel for each pass")
+    if now - oldest.removed_at <= age { break }
     purged.push(@purge(oldest.id) else panic("the oldest parcel is in the trash"))
   }
 
@@ -525,8 +528,8 @@ pub fn TrashMap.purge_to_weight(edit self, limit: Size) -> ignorable List<Purged
   }
 
   var purged = List<Purged<K, V>>()
-  while @trash.weight > limit {
-    decreases @trash.parcels.size
+  for taken in 0..@trash.parcels.size {
+    invariant @trash.parcels.size == old @trash.parcels.size - taken
     invariant @has_only_lost_parcels(old self) and @keeps_ids_retired(old self)
     invariant @has_handed_back(old self, purged)
     invariant every each in purged {
@@ -539,7 +542,8 @@ pub fn TrashMap.purge_to_weight(edit self, limit: Size) -> ignorable List<Purged
       none => identical(self, old self)
     }
 
-    oldest = @trash.oldest() else panic("an empty trash weighs nothing")
+    if @trash.weight <= limit { break }
+    oldest = @trash.oldest() else panic("there's a parcel for each pass")
     purged.push(@purge(oldest.id) else panic("the oldest parcel is in the trash"))
   }
 
