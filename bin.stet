@@ -1,4 +1,6 @@
 // The list of parcels in the trash. Their entries stay in the forest.
+//
+// Its methods are `internal`, for the reason that forest.stet gives.
 import sorted { SortedMap }
 import ./forest { Place }
 import ./ids { EntryId, ParcelId }
@@ -40,11 +42,11 @@ pub type Bin<K: Key + Copy + Owned> {
     }
   }
 
-pub fn Bin.new() -> Bin<K> {
+internal fn Bin.new() -> Bin<K> {
   Bin { parcels: Map(), by_top: Map(), by_age: SortedMap.new(), weight: 0, next_number: 1 }
 }
 
-pub fn Bin.add(
+internal fn Bin.add(
   edit self,
   top: EntryId,
   take origin: Place<K>,
@@ -74,7 +76,7 @@ pub fn Bin.add(
   id
 }
 
-pub fn Bin.remove(edit self, id: ParcelId) -> Parcel<K>? {
+internal fn Bin.remove(edit self, id: ParcelId) -> Parcel<K>? {
   parcel = try @parcels.swap_remove(id)
   @weight = @weight.checked_sub(parcel.weight) else panic("a Weight holds any total of Sizes")
   @by_top.swap_remove(parcel.top)
@@ -82,7 +84,7 @@ pub fn Bin.remove(edit self, id: ParcelId) -> Parcel<K>? {
   parcel
 }
 
-pub fn Bin.oldest(self) -> read Parcel<K>? {
+internal fn Bin.oldest(self) -> read Parcel<K>? {
   claim (result is none) == every id: ParcelId { not @parcels.has(id) }
   claim if result is some(oldest) {
     identical(@parcels.get(oldest.id), result)
@@ -93,7 +95,7 @@ pub fn Bin.oldest(self) -> read Parcel<K>? {
   @parcels[ParcelId { number: first.key.1 }]
 }
 
-pub fn Bin.oldest_first(self) -> List<Parcel<K>> {
+internal fn Bin.oldest_first(self) -> List<Parcel<K>> {
   claim every listed in result { @parcels.get(listed.id) == listed }
   claim every _, parcel in @parcels { result.has(parcel) }
   claim every j in 0..result.size {

@@ -2,6 +2,9 @@
 //
 // The live entries are the tree under `root`. A removal cuts a branch off, and that becomes a tree
 // of its own, which no lookup from the root can reach.
+//
+// Its methods are `internal`, since a `proved require` on a `pub` one would be proved again in
+// every importer's release, with all the claims that it rests on.
 import ./ids { EntryId, root }
 
 // Where an entry is. No two entries have the same place.
@@ -41,24 +44,24 @@ pub type Forest<K: Key + Copy + Owned> { nodes: Map<EntryId, Node<K>>, next_numb
     }
   }
 
-pub fn Forest.new() -> Forest<K> {
+internal fn Forest.new() -> Forest<K> {
   var nodes = Map<EntryId, Node<K>>()
   nodes[root] = Node { place: none, top: root, depth: 0 }
   Forest { nodes, next_number: 1 }
 }
 
-pub fn Forest.has(self, id: EntryId) -> Bool { @nodes.has(id) }
+internal fn Forest.has(self, id: EntryId) -> Bool { @nodes.has(id) }
 
 // Returns the top of the tree that a node is in.
-pub fn Forest.top_of(self, id: EntryId) -> EntryId? { (try @nodes.get(id)).top }
+internal fn Forest.top_of(self, id: EntryId) -> EntryId? { (try @nodes.get(id)).top }
 
-pub fn Forest.place_of(self, id: EntryId) -> read Place<K>? { try (try @nodes.get(id)).place }
+internal fn Forest.place_of(self, id: EntryId) -> read Place<K>? { try (try @nodes.get(id)).place }
 
-pub fn Forest.child(self, parent: EntryId, key: K) -> EntryId? {
+internal fn Forest.child(self, parent: EntryId, key: K) -> EntryId? {
   (try @nodes.get(parent)).children.get(key)
 }
 
-pub fn Forest.children(self, parent: EntryId) -> List<EntryId> {
+internal fn Forest.children(self, parent: EntryId) -> List<EntryId> {
   require @has(parent)
   claim every id: EntryId {
     result.has(id) == (@place_of(id) is some(place) and place.parent == parent)
@@ -69,14 +72,14 @@ pub fn Forest.children(self, parent: EntryId) -> List<EntryId> {
   @nodes[parent].children.values()
 }
 
-pub fn Forest.child_count(self, parent: EntryId) -> Size {
+internal fn Forest.child_count(self, parent: EntryId) -> Size {
   require @has(parent)
 
   @nodes[parent].children.size
 }
 
 // Returns the keys that lead down to a node.
-pub fn Forest.path_of(self, id: EntryId) -> List<K> {
+internal fn Forest.path_of(self, id: EntryId) -> List<K> {
   require @has(id)
 
   var keys = List<K>(), at = id
@@ -92,7 +95,7 @@ pub fn Forest.path_of(self, id: EntryId) -> List<K> {
   keys
 }
 
-pub fn Forest.add(edit self, take place: Place<K>) -> EntryId {
+internal fn Forest.add(edit self, take place: Place<K>) -> EntryId {
   require @has(place.parent)
   proved require @child(place.parent, place.key) is none
   claim not (old self).has_issued(result) and @has_issued(result)
@@ -108,7 +111,7 @@ pub fn Forest.add(edit self, take place: Place<K>) -> EntryId {
 
 // Returns a node and everything under it, with each parent before its children. It's a loop so that
 // no depth of nesting can overflow the stack.
-pub fn Forest.branch(self, start: EntryId) -> List<EntryId> {
+internal fn Forest.branch(self, start: EntryId) -> List<EntryId> {
   require @has(start)
   claim every id: EntryId { result.has(id) == @is_within(id, start) }
   claim has_no_repeats(result)
@@ -136,7 +139,7 @@ pub fn Forest.branch(self, start: EntryId) -> List<EntryId> {
 }
 
 // Cuts a branch off, to make a tree of its own, and returns its nodes.
-pub fn Forest.detach(edit self, start: EntryId) -> List<EntryId> {
+internal fn Forest.detach(edit self, start: EntryId) -> List<EntryId> {
   require @place_of(start) is not none
   claim every id: EntryId { result.has(id) == (old self).is_within(id, start) }
   claim has_no_repeats(result)
@@ -163,7 +166,7 @@ pub fn Forest.detach(edit self, start: EntryId) -> List<EntryId> {
 }
 
 // Hangs a whole tree under a node of another tree.
-pub fn Forest.attach(edit self, top: EntryId, take place: Place<K>) {
+internal fn Forest.attach(edit self, top: EntryId, take place: Place<K>) {
   require @has(top) and @has(place.parent)
   proved require top != root and @top_of(top) == top and @top_of(place.parent) != top
   proved require @child(place.parent, place.key) is none
@@ -191,7 +194,7 @@ pub fn Forest.attach(edit self, top: EntryId, take place: Place<K>) {
 }
 
 // Deletes a whole tree, and returns its nodes.
-pub fn Forest.delete(edit self, top: EntryId) -> List<EntryId> {
+internal fn Forest.delete(edit self, top: EntryId) -> List<EntryId> {
   require @has(top)
   proved require top != root and @top_of(top) == top
   claim every id: EntryId { result.has(id) == ((old self).top_of(id) == top) }

@@ -63,5 +63,8 @@ for method in $(sed -n 's/^pub fn TrashMap\.\([a-z_0-9]*\).*/\1/p' "$package/tra
   grep -qF ".$method(" src/main.stet || { echo "The program never calls $method."; exit 1; }
 done
 
-stet release
+stet release > release.txt || { cat release.txt; exit 1; }
 out/main
+
+# The program has no claims, so its release shouldn't have to wait for proofs of ours.
+if grep -E '^Proved +[0-9]+ claim' release.txt; then exit 1; fi
