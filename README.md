@@ -86,6 +86,7 @@ A refused call changes nothing, and fails with a `Refusal`: `:key_taken(holder)`
 **Every call**
 - Only a removal disturbs a live entry, and only a purge destroys a value, unless you change it yourself through `get`.
 - No entry's or parcel's id is given out twice. So once a parcel's parent has been purged, no later entry is taken for that parent.
+- `size` starts at 0. An insert adds 1, a removal takes off its parcel's size, a restore adds that back, and nothing else changes it.
 - Every call ends.
 
 ### Where the proofs stop
@@ -95,7 +96,7 @@ A refused call changes nothing, and fails with a `Refusal`: `:key_taken(holder)`
 
 ## What's only tested
 These are tested with examples, and by comparing the package with a plain model over random histories:
-- the map's `size`, and the keys that `path_of` gives
+- the keys that `path_of` gives
 - the places that `contents` shows, and that it lists each entry once, after its parent
 - how `numbered` spells a key
 

@@ -80,6 +80,8 @@ pub type TrashMap<K: Key + Copy + Owned, V: Owned> {
       if (old self).has(id) { @keeps_entry(old self, id) }
     }
   }
+  // Those that change `size` each claim by how much.
+  claim every pub method except [get, insert, remove, restore, restore_to] { @size == old @size }
   // Only a purge destroys a value.
   claim every pub method except [get, purge, purge_older_than, purge_to_weight] {
     every id: EntryId {
@@ -90,7 +92,7 @@ pub type TrashMap<K: Key + Copy + Owned, V: Owned> {
 // Returns an empty map. `weigh` is called on each value as it goes into the trash.
 pub fn TrashMap.new(take weigh: fn(V) -> Size = one_each) -> TrashMap<K, V> {
   claim every id: EntryId { result.holds(id) == (id == root) }
-  claim identical(result.weigh, weigh)
+  claim identical(result.weigh, weigh) and result.size == 0
 
   TrashMap { forest: Forest.new(), values: Map(), trash: Bin.new(), weigh, size: 0 }
 }
@@ -186,6 +188,7 @@ pub fn TrashMap.insert(edit self, parent: EntryId, take key: K, take value: V) -
   }
 
   claim every parcel: ParcelId { @keeps_parcel(old self, parcel) }
+  claim if succeeds { @size == old @size + 1 }
 
   if @obstacle(parent, key) is some(refusal) { fail refusal }
   id = @forest.add(Place { parent, key })
@@ -216,6 +219,7 @@ pub fn TrashMap.remove(edit self, id: EntryId, now: Moment) -> ignorable ParcelI
       and @parcel(parcel) is some(made)
       and made.top == id
       and made.removed_at == now
+      and @size == old @size - made.size
       and (old self).is_at(id, made.origin.parent, made.origin.key)
   }
 
@@ -655,6 +659,7 @@ pub spec fn TrashMap.has_restored(
 ) -> Bool {
   before.parcel(id)?.top == top
     and @parcel(id) is none
+    and before.parcel(id)?.size == @size - before.size
     and @keeps_values(before)
     and (every each: EntryId {
       if before.parcel_of(each) == id { @has(each) } else { @keeps_entry(before, each) }
