@@ -65,6 +65,7 @@ A refused call changes nothing, and fails with a `Refusal`: `:key_taken(holder)`
 **Lookups**
 - No lookup shows a trashed entry, and an insert or a restore is only refused for its key if a live entry has that key.
 - `find`, `find_path` and `children` find just the live entries that have that key, path or parent.
+- `path_of` gives the keys that lead to a live entry, so `find_path` finds it again by them.
 - `parcels` lists each parcel once, oldest first. `contents` shows all of a parcel's entries with their values, and no others.
 
 **Removing**
@@ -96,7 +97,6 @@ A refused call changes nothing, and fails with a `Refusal`: `:key_taken(holder)`
 
 ## What's only tested
 These are tested with examples, and by comparing the package with a plain model over random histories:
-- the keys that `path_of` gives
 - the places that `contents` shows, and that it lists each entry once, after its parent
 - how `numbered` spells a key
 

@@ -81,10 +81,12 @@ internal fn Forest.child_count(self, parent: EntryId) -> Size {
 // Returns the keys that lead down to a node.
 internal fn Forest.path_of(self, id: EntryId) -> List<K> {
   require @has(id)
+  claim result == @keys_down_to(id)
 
   var keys = List<K>(), at = id
   for climbed in 0..@nodes[id].depth {
     invariant @has(at) and @nodes[at].depth == @nodes[id].depth - climbed
+    invariant @keys_down_to(id) == @keys_down_to(at) + keys.reversed()
 
     place = @nodes[at].place else never
     keys.push(place.key)
@@ -262,6 +264,14 @@ pub spec fn Forest.is_within(self, id: EntryId, ancestor: EntryId) -> Bool {
 
   @has(id)
     and (id == ancestor or (@place_of(id) is some(place) and @is_within(place.parent, ancestor)))
+}
+
+// The keys of a node's ancestors, from the top of its tree down, and then its own.
+pub spec fn Forest.keys_down_to(self, id: EntryId) -> [K] {
+  decreases @depth_of(id)
+
+  place = @place_of(id) else return []
+  @keys_down_to(place.parent) + [place.key]
 }
 
 // Whether an id is among those that have been given out, even if its node has since been deleted.

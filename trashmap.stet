@@ -149,8 +149,11 @@ pub fn TrashMap.place_of(self, id: EntryId) -> read Place<K>? {
 // Returns the keys that lead from the root to a live entry.
 pub fn TrashMap.path_of(self, id: EntryId) -> List<K>? {
   claim (result is not none) == @has(id)
+  claim if result is some(path) { @has_path(id, path) }
 
-  if @has(id) { @forest.path_of(id) } else { none }
+  if not @has(id) { return none }
+  proof @keys_down_to_are_path(id)
+  @forest.path_of(id)
 }
 
 // Returns the live entries directly under a parent, in no particular order.
@@ -802,4 +805,12 @@ proof fn TrashMap.path_has_prefix(self, id: EntryId, path: [K], size: Int) {
   if size < path.size and @place_of(id) is some(place) {
     @path_has_prefix(place.parent, path[..path.size - 1], size)
   }
+}
+
+proof fn TrashMap.keys_down_to_are_path(self, id: EntryId) {
+  require @has(id)
+  claim @has_path(id, @forest.keys_down_to(id))
+  decreases @forest.keys_down_to(id).size
+
+  if @place_of(id) is some(place) { @keys_down_to_are_path(place.parent) }
 }
