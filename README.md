@@ -64,9 +64,10 @@ A refused call changes nothing, and fails with a `Refusal`: `:key_taken(holder)`
 ## What's proved
 **Lookups**
 - No lookup shows a trashed entry, and an insert or a restore is only refused for its key if a live entry has that key.
-- `find`, `find_path` and `children` find just the live entries that have that key, path or parent.
+- `find`, `find_path` and `children` find just the live entries that have that key, path or parent, and `children` lists each once.
 - `path_of` gives the keys that lead to a live entry, so `find_path` finds it again by them.
-- `parcels` lists each parcel once, oldest first. `contents` shows all of a parcel's entries with their values, and no others.
+- `parcels` lists each parcel once, oldest first.
+- `contents` shows just a parcel's entries, each once and after its parent, with the value and place that it had when it was removed.
 
 **Removing**
 - A removal puts the entry and exactly its live descendants in a new parcel. Other entries and parcels stay as they were.
@@ -96,10 +97,6 @@ A refused call changes nothing, and fails with a `Refusal`: `:key_taken(holder)`
 - They're about calls that return. A few assumptions about the package's own counts and indexes are checked at run time, and would panic if they were wrong.
 
 ## What's only tested
-These are tested with examples, and by comparing the package with a plain model over random histories:
-- the places that `contents` shows, and that it lists each entry once, after its parent
-- how `numbered` spells a key
-
-Only examples test the defaults (an entry weighs 1, and a restore refuses) and the words of a `Refusal`.
+Examples test how `numbered` spells a key, the defaults (an entry weighs 1, and a restore refuses) and the words of a `Refusal`. The package is also compared with a plain model over random histories.
 
 No costs are proved. test/large.stet runs a million entries: deep, wide, in separate parcels, and in the way of a `:rename_by`.

@@ -116,11 +116,11 @@ internal fn Forest.add(edit self, take place: Place<K>) -> EntryId {
 internal fn Forest.branch(self, start: EntryId) -> List<EntryId> {
   require @has(start)
   claim every id: EntryId { result.has(id) == @is_within(id, start) }
-  claim has_no_repeats(result)
+  claim has_no_repeats(result) and @lists_parents_first(result, start)
 
   var found: List<EntryId> = [start]
   for done in 0..@nodes.size {
-    invariant done <= found.size and has_no_repeats(found)
+    invariant done <= found.size and has_no_repeats(found) and @lists_parents_first(found, start)
     invariant every id in found { @has(id) and @nodes[id].depth >= @nodes[start].depth }
     invariant every id: EntryId {
       found.has(id)
@@ -272,6 +272,13 @@ pub spec fn Forest.keys_down_to(self, id: EntryId) -> [K] {
 
   place = @place_of(id) else return []
   @keys_down_to(place.parent) + [place.key]
+}
+
+// Whether each node in a list, other than `start`, comes after its parent.
+spec fn Forest.lists_parents_first(self, ids: [EntryId], start: EntryId) -> Bool {
+  every at, id in ids {
+    id == start or (@place_of(id) is some(place) and ids[..at].has(place.parent))
+  }
 }
 
 // Whether an id is among those that have been given out, even if its node has since been deleted.

@@ -162,6 +162,8 @@ pub fn TrashMap.children(self, parent: EntryId) -> List<EntryId> {
     result.has(id) == (@place_of(id) is some(place) and place.parent == parent)
   }
 
+  claim has_no_repeats(result)
+
   if @has(parent) { @forest.children(parent) } else { [] }
 }
 
@@ -303,6 +305,18 @@ pub fn TrashMap.contents(self, id: ParcelId) -> List<TrashedEntry<K, V>>? {
           any entry in entries { entry.id == each }
         }
       }
+  }
+
+  // Each is listed once, in the place that it had when it was removed, and after its parent.
+  claim if result is some(entries) and @parcel(id) is some(parcel) {
+    entries.all_distinct(entry => entry.id) and every at, entry in entries {
+      if entry.id == parcel.top {
+        entry.place == parcel.origin
+      } else {
+        @forest.place_of(entry.id) == entry.place
+          and any earlier in 0..at { entries[earlier].id == entry.place.parent }
+      }
+    }
   }
 
   parcel = try @parcel(id)
