@@ -6,7 +6,13 @@
   The caller can relocate it there.
 - **Which parcels does a purge by weight take?** Here it's strictly the oldest first. So one new
   parcel that's over the limit by itself takes all the older ones with it, and then goes too. A
-  caller who'd rather keep them can purge that parcel first.
+  caller who'd rather keep them can purge that parcel first. The alternative is to take such a
+  parcel first, and spare the older ones.
+- **Is "oldest" by the clock, or by the order of removal?** Here it's by the clock. So a parcel
+  that was removed while the clock was far ahead outlasts later removals, even in a purge by weight.
+- **Should a map refuse another map's ids?** Here it can't tell them from its own, so `purge` with
+  another map's parcel id can destroy the wrong parcel. The alternative is for the caller to give
+  each map a tag, which its ids would carry.
 
 ## Rules that must always hold
 1. What I've removed never shows up in a lookup, and never stops me from using its key.
@@ -24,7 +30,8 @@
 ## Other rules
 - A parcel's age counts from the time that was passed to `remove`, even if the clock was set back.
   Of two with the same time, the one that was removed first is older.
-- A parcel is weighed once, when it's removed. One that weighs nothing is still purged in its turn.
+- A parcel is weighed once, when it's removed. One that weighs nothing is still purged in its turn,
+  but not once the rest fit, so `purge_to_weight(0)` may not empty the trash.
 - Purging a parent's parcel leaves its children's earlier parcels in the trash. They can then only
   be restored somewhere else.
 - A parcel follows its parent: if that was restored under another key or parent, so is the parcel.

@@ -24,7 +24,7 @@ fn main() {
 demo/main.stet is a longer example. The package does no input or output, so it saves nothing, and you pass it the time.
 
 ## Live entries
-An entry has an `EntryId`, which it keeps through the trash and back, and which its map never gives out again. Use an id only with its own map. `root` is the parent of the top-level entries, and has no key or value.
+An entry has an `EntryId`, which it keeps through the trash and back, and which its map never gives out again. Use an entry's or a parcel's id only with its own map, since another map takes it for one of its own. `root` is the parent of the top-level entries, and has no key or value.
 
 | Call | What it does |
 |-|-|
@@ -46,7 +46,7 @@ An entry has an `EntryId`, which it keeps through the trash and back, and which 
 | `restore_to(parcel, parent, key)` | Restores it to a place of your choice. |
 | `purge(parcel)` | Takes one parcel out for good. Each purge hands back the values that it took. |
 | `purge_older_than(age, now)` | Purges the parcels that were removed more than `age` ago. |
-| `purge_to_weight(limit)` | Purges the oldest parcels until the rest weigh at most `limit`. |
+| `purge_to_weight(limit)` | Purges the oldest parcels until the rest weigh at most `limit`. That's a `Size`, so it panics below 0 or above 2^56. |
 
 `restore` settles the parent first, and then checks the key under that parent.
 
@@ -57,9 +57,9 @@ An entry has an `EntryId`, which it keeps through the trash and back, and which 
 
 `:rename_by` calls a named function with the key and 1, 2, 3 and so on, until it gives a free key. `numbered` does that for Text. If your choice doesn't lead to a free place either, the restore is refused.
 
-A refused call changes nothing, and fails with a `Refusal`: `:key_taken(holder)`, `:parent_in_trash(parcel)`, `:no_such_parent` or `:no_such_parcel`.
+A refused call changes nothing, and fails with a `Refusal`: `:key_taken(holder)`, `:parent_in_trash(parcel)`, `:no_such_parent` or `:no_such_parcel`. A refused `insert` doesn't hand its value back, so ask `obstacle` first if that can't be copied.
 
-`insert`, `get` and `find` take constant time on average. A removal, a restore or a purge takes time in proportion to the parcel's size, and `:rename_by` adds a try for each key that's taken. Nesting can be any depth.
+`insert`, `get` and `find` take constant time on average. A removal, a restore or a purge takes time in proportion to the parcel's size, plus the logarithm of the number of parcels. `:rename_by` adds a try for each key that's taken, so restoring n parcels with one key takes about n²/2 tries. Nesting can be any depth.
 
 ## What's proved
 **Lookups**
@@ -100,3 +100,5 @@ A refused call changes nothing, and fails with a `Refusal`: `:key_taken(holder)`
 Examples test how `numbered` spells a key, the defaults (an entry weighs 1, and a restore refuses) and the words of a `Refusal`. The package is also compared with a plain model over random histories.
 
 No costs are proved. test/large.stet runs a million entries: deep, wide, in separate parcels, and in the way of a `:rename_by`.
+
+Two scripts in test/ add the package to a new program and release it: the example above, and one that calls every method under `must only panic explicitly` and `must terminate`. A program can't use it under `must not panic`, because of the package's checks at run time.
