@@ -157,8 +157,6 @@ internal fn Forest.detach(edit self, start: EntryId) -> List<EntryId> {
   depth = @nodes[start].depth
   prove every id in branch {
     @has(id) and @nodes[id].depth >= depth and @nodes[id].top == @nodes[start].top
-  } by {
-    @within_is_below(id, start)
   }
 
   place = @nodes[start].place.take() else panic("it was required to have a place")
@@ -319,14 +317,6 @@ proof fn Forest.closed_set_is_branch(self, found: [EntryId], start: EntryId, id:
   decreases @depth_of(id)
 
   if @place_of(id) is some(place) { @closed_set_is_branch(found, start, place.parent) }
-}
-
-proof fn Forest.within_is_below(self, id: EntryId, ancestor: EntryId) {
-  require @is_within(id, ancestor)
-  claim @has(ancestor) and @top_of(id) == @top_of(ancestor) and @depth_of(id) >= @depth_of(ancestor)
-  decreases @depth_of(id)
-
-  if id != ancestor and @place_of(id) is some(place) { @within_is_below(place.parent, ancestor) }
 }
 
 pub proof fn Forest.tree_is_branch(self, id: EntryId, top: EntryId) {
