@@ -24,7 +24,7 @@ fn main() {
 demo/main.stet is a longer example. The package does no input or output, so it saves nothing, and you pass it the time.
 
 ## Live entries
-An entry has an `EntryId`, which it keeps through the trash and back, and which its map never gives out again. Use an entry's or a parcel's id only with its own map, since another map takes it for one of its own. `root` is the parent of the top-level entries, and has no key or value.
+An entry has an `EntryId`, which it keeps through the trash and back, and which its map never gives out again. Ids are plain numbers with no tag, so use an entry's or a parcel's id only with its own map. Another map takes it for one of its own, and its `purge` could destroy the wrong parcel. `root` is the parent of the top-level entries, and has no key or value.
 
 | Call | What it does |
 |-|-|
