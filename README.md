@@ -44,9 +44,9 @@ An entry has an `EntryId`, which it keeps through the trash and back, and which 
 | `contents(parcel)`, `parcel_of(entry)`, `trash_weight()` | What's in a parcel, which parcel an entry is in, and what they all weigh. |
 | `restore(parcel, if_parent_gone, if_key_taken)` | Puts a parcel back. See below. |
 | `restore_to(parcel, parent, key)` | Restores it to a place of your choice. |
-| `purge(parcel)` | Takes one parcel out for good. Each purge hands back the values that it took. |
+| `purge(parcel)` | Takes one parcel out for good. Each purge hands back the values that it took, oldest parcel first. |
 | `purge_older_than(age, now)` | Purges the parcels that were removed more than `age` ago. |
-| `purge_to_weight(limit)` | Purges the oldest parcels until the rest weigh at most `limit`. That's a `Size`, so it panics below 0 or above 2^56. |
+| `purge_to_weight(limit)` | Purges each parcel that weighs more than `limit` by itself, and then the oldest of the others until the rest weigh at most `limit`. That's a `Size`, so it panics below 0 or above 2^56. |
 
 `restore` settles the parent first, and then checks the key under that parent.
 

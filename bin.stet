@@ -23,6 +23,7 @@ pub type Bin<K: Key + Copy + Owned> {
   pub readonly by_top: Map<EntryId, ParcelId>,
   // A clock can be set back, so the order of removal only breaks ties.
   by_age: SortedMap<(Moment, Int), ()>,
+  by_weight: SortedMap<(Weight, Int), ()>,
   pub readonly weight: Weight,
   next_number: Int,
 }
@@ -36,6 +37,11 @@ pub type Bin<K: Key + Copy + Owned> {
   claim every entry in @by_age.entries() {
     @parcels.get(ParcelId { number: entry.key.1 })?.removed_at == entry.key.0
   }
+  claim @by_weight.is_valid()
+  claim every id, parcel in @parcels { @by_weight.has((parcel.weight, id.number)) }
+  claim every entry in @by_weight.entries() {
+    @parcels.get(ParcelId { number: entry.key.1 })?.weight == entry.key.0
+  }
   claim every pub method {
     every id: ParcelId {
       if (old self).has_issued(id) { @has_issued(id) }
@@ -43,7 +49,14 @@ pub type Bin<K: Key + Copy + Owned> {
   }
 
 internal fn Bin.new() -> Bin<K> {
-  Bin { parcels: Map(), by_top: Map(), by_age: SortedMap.new(), weight: 0, next_number: 1 }
+  Bin {
+    parcels: Map(),
+    by_top: Map(),
+    by_age: SortedMap.new(),
+    by_weight: SortedMap.new(),
+    weight: 0,
+    next_number: 1,
+  }
 }
 
 internal fn Bin.add(
@@ -73,6 +86,7 @@ internal fn Bin.add(
   @weight = @weight.checked_add(weight) else panic("a Weight holds any total of Sizes")
   @by_top[top] = id
   _ = @by_age.put((removed_at, id.number), ())
+  _ = @by_weight.put((weight, id.number), ())
   id
 }
 
@@ -81,6 +95,7 @@ internal fn Bin.remove(edit self, id: ParcelId) -> Parcel<K>? {
   @weight = @weight.checked_sub(parcel.weight) else panic("a Weight holds any total of Sizes")
   @by_top.swap_remove(parcel.top)
   _ = @by_age.remove((parcel.removed_at, id.number))
+  _ = @by_weight.remove((parcel.weight, id.number))
   parcel
 }
 
@@ -93,6 +108,17 @@ internal fn Bin.oldest(self) -> read Parcel<K>? {
 
   first = try @by_age.first()
   @parcels[ParcelId { number: first.key.1 }]
+}
+
+internal fn Bin.heaviest(self) -> read Parcel<K>? {
+  claim (result is none) == every id: ParcelId { not @parcels.has(id) }
+  claim if result is some(heaviest) {
+    identical(@parcels.get(heaviest.id), result)
+      and every _, other in @parcels { other.weight <= heaviest.weight }
+  }
+
+  last = try @by_weight.last()
+  @parcels[ParcelId { number: last.key.1 }]
 }
 
 internal fn Bin.oldest_first(self) -> List<Parcel<K>> {

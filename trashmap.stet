@@ -536,38 +536,35 @@ pub fn TrashMap.purge_older_than(
   purged
 }
 
-// Purges the oldest parcels, until those that are left weigh no more than `limit` in all.
+// Purges each parcel that weighs more than `limit` by itself, and then the oldest of the others,
+// until those that are left weigh no more than `limit` in all. It hands them back oldest first.
 pub fn TrashMap.purge_to_weight(edit self, limit: Size) -> ignorable List<Purged<K, V>> {
   claim @trash_weight() <= limit and @has_only_lost_parcels(old self)
   claim @has_handed_back(old self, result)
+  claim if result.is_empty() { identical(self, old self) }
 
-  // It stops as soon as it can: the newest parcel that it took wouldn't have fitted.
-  claim match result.last() {
-    some(last) =>
-      @has_purged_through(old self, last.parcel) and @trash_weight() + last.parcel.weight > limit
-    none => identical(self, old self)
+  // It stops as soon as it can: a parcel stays if it fits along with the newer ones that could.
+  claim every id: ParcelId {
+    if (old self).parcel(id) is some(parcel) {
+      (@parcel(id) is none)
+        == (parcel.weight > limit or (old self).weight_from(parcel, limit) > limit)
+    }
   }
 
   var purged = List<Purged<K, V>>()
-  for taken in 0..@trash.parcels.size {
-    invariant @trash.parcels.size == old @trash.parcels.size - taken
-    invariant @has_only_lost_parcels(old self) and @keeps_ids_retired(old self)
-    invariant @has_handed_back(old self, purged)
-    invariant every each in purged {
-      every _, left in @trash.parcels { is_older(each.parcel, left) }
-    }
-
-    invariant match purged.last() {
-      some(last) =>
-        @has_purged_through(old self, last.parcel) and @trash_weight() + last.parcel.weight > limit
-      none => identical(self, old self)
-    }
-
+  for _ in 0..@trash.parcels.size {
     if @trash.weight <= limit { break }
-    oldest = @trash.oldest() else panic("there's a parcel for each pass")
-    purged.push(@purge(oldest.id) else panic("the oldest parcel is in the trash"))
+    heaviest = @trash.heaviest() else panic("there's a parcel for each pass")
+    next = if heaviest.weight > limit {
+      heaviest
+    } else {
+      @trash.oldest() else panic("there's a parcel for each pass")
+    }
+
+    purged.push(@purge(next.id) else panic("that parcel is in the trash"))
   }
 
+  purged.sort_by(each => (each.parcel.removed_at, each.parcel.id.number))
   purged
 }
 
@@ -726,13 +723,11 @@ pub spec fn TrashMap.has_handed_back(self, before: TrashMap<K, V>, purged: [Purg
     }
 }
 
-// Whether the parcels that are gone are `last` and all that were older than it.
-pub spec fn TrashMap.has_purged_through(self, before: TrashMap<K, V>, last: Parcel<K>) -> Bool {
-  before.parcel(last.id) == last and every id: ParcelId {
-    if before.parcel(id) is some(parcel) {
-      (@parcel(id) is none) == (id == last.id or is_older(parcel, last))
-    }
-  }
+// What `first` and the newer parcels weigh, apart from any that's over `limit` by itself.
+pub spec fn TrashMap.weight_from(self, first: Parcel<K>, limit: Int) -> Int {
+  @trash.parcels.values().sum(parcel => {
+    if parcel.weight > limit or is_older(parcel, first) { 0 } else { parcel.weight }
+  })
 }
 
 // Whether an entry has been purged. Its id was given out once, and is no longer in use.

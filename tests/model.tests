@@ -184,9 +184,11 @@ fn step_model(edit model: Model, step: Step) -> Outcome {
     :purge_older_than(days, today) =>
       model.purge(model.trash.filter(bundle => bundle.day + days < today).map(bundle => bundle.id))
     :purge_to_weight(limit) => {
+      too_heavy = model.trash.filter(bundle => bundle.weight() > limit % 32)
+      others = model.trash.filter(bundle => not too_heavy.has(bundle))
       var count = 0
-      while model.trash[count..].sum(bundle => bundle.weight()) > limit % 32 { count += 1 }
-      model.purge(model.trash[..count].map(bundle => bundle.id))
+      while others[count..].sum(bundle => bundle.weight()) > limit % 32 { count += 1 }
+      model.purge((too_heavy + others[..count]).map(bundle => bundle.id))
     }
   }
 }
