@@ -55,6 +55,42 @@ fn many_parcels() {
   for limit in reverse 0..count / 2 { check(map.purge_to_weight(limit).size == 1, "a small purge") }
 }
 
+fn own_weight(value: Int) -> Size { value }
+
+// A program that purges after every removal. Its trash fills up halfway through.
+fn purge_each_time(removals: Size) {
+  var map = Numbers.new(own_weight)
+  kept = removals / 2
+  for number in 0..removals {
+    map.remove(map.insert(root, 0, 3), second(number))
+    taken = map.purge_to_weight(3 * kept).map(purged => purged.parcel.removed_at)
+    if number < kept {
+      check(taken.is_empty(), "a purge with room to spare")
+    } else {
+      check(taken == [second(number - kept)], "a purge of a full trash")
+    }
+  }
+}
+
+// Parcels that are too heavy are purged from among many that stay: first one at a time, and then
+// all at once, with their weights in another order than their ages.
+fn too_heavy() {
+  var map = Numbers.new(own_weight)
+  limit = count / 2
+  for number in 0..limit {
+    map.remove(map.insert(root, 0, 1), second(number))
+    heavy = map.remove(map.insert(root, 0, limit + 1), second(number))
+    check(map.purge_to_weight(limit) is [only] and only.parcel.id == heavy, "a purge of one")
+  }
+
+  for number in 0..limit {
+    map.remove(map.insert(root, 0, limit + 1 + number * 7919 % limit), second(number))
+  }
+
+  taken = map.purge_to_weight(limit).map(purged => purged.parcel.removed_at)
+  check(taken == List.filled_by(limit, second) and map.trash_weight() == limit, "a purge of many")
+}
+
 // The prover can only follow `:rename_by` in a program that stores some function for it.
 fn moved_up(key: Int, number: Int) -> Int { key +% number }
 
@@ -77,5 +113,8 @@ fn main() {
   timed("deep", () => deep())
   timed("wide", () => wide())
   timed("many parcels", () => many_parcels())
+  timed("200,000 purges", () => purge_each_time(200_000))
+  timed("a million purges", () => purge_each_time(count))
+  timed("too heavy", () => too_heavy())
   timed("crowded", () => crowded())
 }
