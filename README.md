@@ -59,7 +59,7 @@ An entry has an `EntryId`, which it keeps through the trash and back, and which 
 
 A refused call changes nothing, and fails with a `Refusal`: `:key_taken(holder)`, `:parent_in_trash(parcel)`, `:no_such_parent` or `:no_such_parcel`. A refused `insert` doesn't hand its value back, so ask `obstacle` first if that can't be copied.
 
-`insert`, `get` and `find` take constant time on average. A removal, a restore or a purge takes time in proportion to the parcel's size, plus the logarithm of the number of parcels. `:rename_by` adds a try for each key that's taken, so restoring n parcels with one key takes about n²/2 tries. Nesting can be any depth.
+`insert`, `get` and `find` take constant time on average. A removal, a restore or a purge takes time in proportion to the parcel's size, plus the logarithm of the number of parcels, so you can purge after every removal. `:rename_by` adds a try for each key that's taken, so restoring n parcels with one key takes about n²/2 tries. Nesting can be any depth.
 
 ## What's proved
 **Lookups**
@@ -82,8 +82,10 @@ A refused call changes nothing, and fails with a `Refusal`: `:key_taken(holder)`
 - A removed entry can be restored to any free place, after any changes that don't restore or purge its own parcel. Those include purges by age and by weight, and values that are changed in place. It comes back with the same entries, values and nesting.
 
 **Purging**
-- A purge takes whole parcels, and leaves the rest as they were. By age, it takes exactly those that are too old. By weight, it takes the oldest, and stops as soon as the rest weigh no more than the limit.
-- It hands back each parcel that it took, oldest first, with each of its values once.
+- A purge takes whole parcels, and leaves the rest as they were. By age, it takes exactly those that are too old.
+- By weight, it takes each parcel that's over the limit by itself, and then the oldest of the others, and stops as soon as the rest fit. The trash then weighs no more than the limit.
+- A parcel that's too heavy to stay never costs another: the same parcels are left as if it hadn't been in the trash.
+- A purge hands back each parcel that it took, oldest first, with each of its values once.
 
 **Every call**
 - Only a removal disturbs a live entry, and only a purge destroys a value, unless you change it yourself through `get`.
@@ -92,13 +94,13 @@ A refused call changes nothing, and fails with a `Refusal`: `:key_taken(holder)`
 - Every call ends.
 
 ### Where the proofs stop
-- They're checked for maps from Int to Int and, apart from some lookups, from Text to Text. Those about a series of calls are in proved.stet, and are for Text.
+- They're checked for maps from Int to Size and, apart from some lookups, from Text to Text. Those about a series of calls are in proved.stet, and are for Text.
 - They use the weighing and renaming functions that are in this project, and suppose that those return. To have a rule proved for your own types and functions, claim it on a function of yours that calls the package.
 - They're about calls that return. A few assumptions about the package's own counts and indexes are checked at run time, and would panic if they were wrong.
 
 ## What's only tested
 Examples test how `numbered` spells a key, the defaults (an entry weighs 1, and a restore refuses) and the words of a `Refusal`. The package is also compared with a plain model over random histories.
 
-No costs are proved. test/large.stet runs a million entries: deep, wide, in separate parcels, and in the way of a `:rename_by`.
+No costs are proved. test/large.stet runs a million entries: deep, wide, in separate parcels, with a purge after each removal, too heavy to stay, and in the way of a `:rename_by`.
 
 Two scripts in test/ add the package to a new program and release it: the example above, and one that calls every method under `must only panic explicitly` and `must terminate`. A program can't use it under `must not panic`, because of the package's checks at run time.

@@ -30,6 +30,7 @@ pub type Bin<K: Key + Copy + Owned> {
   claim every id, parcel in @parcels {
     parcel.id == id and id.number < @next_number and @by_top.get(parcel.top) == id
   }
+  claim every _, parcel in @parcels { parcel.weight >= 0 }
   claim every top, id in @by_top { @parcels.get(id) is some(parcel) and parcel.top == top }
   claim @weight == @parcels.values().sum(parcel => parcel.weight)
   claim @by_age.is_valid()
@@ -67,7 +68,7 @@ internal fn Bin.add(
   size: Size,
   weight: Weight,
 ) -> ParcelId {
-  proved require not @by_top.has(top)
+  proved require not @by_top.has(top) and weight >= 0
   claim not (old self).has_issued(result) and @has_issued(result)
   claim not (old @parcels).has(result) and @by_top.get(top) == result
   claim @parcels.get(result)

@@ -162,6 +162,24 @@ pub fn live_entry_is_safe(edit notes: Notes, id: EntryId, change: Change) {
   apply(edit notes, change)
 }
 
+// A parcel that's too heavy to stay never costs another. A purge by weight leaves just the parcels
+// that it would have left if that one hadn't been in the trash.
+pub fn heavy_parcel_costs_no_other(
+  take notes: Notes,
+  heavy: ParcelId,
+  limit: Size,
+) -> (Notes, Notes) {
+  claim if (old notes).parcel(heavy) is some(parcel) and parcel.weight > limit {
+    every id: ParcelId { result.0.keeps_parcel(result.1, id) }
+  }
+
+  var without = copy notes
+  without.purge(heavy)
+  without.purge_to_weight(limit)
+  notes.purge_to_weight(limit)
+  (notes, without)
+}
+
 // An id that was ever in use is never given to a new entry or parcel, whatever has happened since.
 pub fn ids_are_never_reused(
   edit notes: Notes,

@@ -475,6 +475,15 @@ pub fn TrashMap.purge(edit self, id: ParcelId) -> ignorable Purged<K, V>? {
   claim if result is some(purged) { (old self).has_parcel_as(purged) }
   claim @trash_weight() == (old self).trash_weight() - (result?.parcel.weight else 0)
   claim if result is not none { @trash.parcels.size == old @trash.parcels.size - 1 }
+  claim if result is some(purged) {
+    every first: Parcel<K> {
+      every limit: Int {
+        @weight_from(first, limit)
+          == (old self).weight_from(first, limit) - share_from(purged.parcel, first, limit)
+      }
+    }
+  }
+
   claim @parcel(id) is none and @has_only_lost_parcels(old self)
   claim every other: ParcelId { other == id or @keeps_parcel(old self, other) }
 
@@ -552,7 +561,19 @@ pub fn TrashMap.purge_to_weight(edit self, limit: Size) -> ignorable List<Purged
   }
 
   var purged = List<Purged<K, V>>()
-  for _ in 0..@trash.parcels.size {
+  for taken in 0..@trash.parcels.size {
+    invariant @trash.parcels.size == old @trash.parcels.size - taken
+    invariant @has_only_lost_parcels(old self) and @keeps_ids_retired(old self)
+    invariant @has_given_up(old self, purged) and purged.all_distinct(each => each.parcel.id)
+    invariant if purged.is_empty() { identical(self, old self) }
+    invariant every each in purged {
+      each.parcel.weight > limit or (old self).weight_from(each.parcel, limit) > limit
+    }
+
+    invariant every _, left in @trash.parcels {
+      @weight_from(left, limit) == (old self).weight_from(left, limit)
+    }
+
     if @trash.weight <= limit { break }
     heaviest = @trash.heaviest() else panic("there's a parcel for each pass")
     next = if heaviest.weight > limit {
@@ -561,7 +582,19 @@ pub fn TrashMap.purge_to_weight(edit self, limit: Size) -> ignorable List<Purged
       @trash.oldest() else panic("there's a parcel for each pass")
     }
 
+    proof @weight_from_is_part_of_total(next, limit)
+    prove every _, left in @trash.parcels {
+      left.id == next.id or share_from(next, left, limit) == 0
+    }
+
     purged.push(@purge(next.id) else panic("that parcel is in the trash"))
+  }
+
+  prove @trash_weight() <= limit
+  prove every _, left in @trash.parcels {
+    left.weight <= limit and @weight_from(left, limit) <= limit
+  } by {
+    @weight_from_is_part_of_total(left, limit)
   }
 
   purged.sort_by(each => (each.parcel.removed_at, each.parcel.id.number))
@@ -710,24 +743,31 @@ pub spec fn TrashMap.has_parcel_as(self, purged: Purged<K, V>) -> Bool {
 
 // Whether a list has just the parcels that are gone, with all of their values, oldest first.
 pub spec fn TrashMap.has_handed_back(self, before: TrashMap<K, V>, purged: [Purged<K, V>]) -> Bool {
+  @has_given_up(before, purged) and every j in 0..purged.size {
+    every i in 0..j { is_older(purged[i].parcel, purged[j].parcel) }
+  }
+}
+
+// The same, in any order.
+pub spec fn TrashMap.has_given_up(self, before: TrashMap<K, V>, purged: [Purged<K, V>]) -> Bool {
   (every each in purged {
     before.has_parcel_as(each) and @parcel(each.parcel.id) is none
   })
-    and (every id: ParcelId {
+    and every id: ParcelId {
       if before.parcel(id) is not none and @parcel(id) is none {
         any each in purged { each.parcel.id == id }
       }
-    })
-    and every j in 0..purged.size {
-      every i in 0..j { is_older(purged[i].parcel, purged[j].parcel) }
     }
 }
 
 // What `first` and the newer parcels weigh, apart from any that's over `limit` by itself.
 pub spec fn TrashMap.weight_from(self, first: Parcel<K>, limit: Int) -> Int {
-  @trash.parcels.values().sum(parcel => {
-    if parcel.weight > limit or is_older(parcel, first) { 0 } else { parcel.weight }
-  })
+  @trash.parcels.values().sum(parcel => share_from(parcel, first, limit))
+}
+
+// What one parcel adds to `weight_from`.
+pub spec fn share_from<K>(parcel: Parcel<K>, first: Parcel<K>, limit: Int) -> Int {
+  if parcel.weight > limit or is_older(parcel, first) { 0 } else { parcel.weight }
 }
 
 // Whether an entry has been purged. Its id was given out once, and is no longer in use.
@@ -822,4 +862,27 @@ proof fn TrashMap.keys_down_to_are_path(self, id: EntryId) {
   decreases @forest.keys_down_to(id).size
 
   if @place_of(id) is some(place) { @keys_down_to_are_path(place.parent) }
+}
+
+// It's the whole total if `first` is the oldest parcel, and none is over the limit by itself.
+proof fn TrashMap.weight_from_is_part_of_total(self, first: Parcel<K>, limit: Int) {
+  claim @weight_from(first, limit) <= @trash_weight()
+  claim if every _, parcel in @trash.parcels {
+    parcel.weight <= limit and not is_older(parcel, first)
+  } {
+    @weight_from(first, limit) == @trash_weight()
+  }
+
+  sum_le(
+    @trash.parcels.values(),
+    parcel => share_from(parcel, first, limit),
+    parcel => parcel.weight,
+  )
+  if every _, parcel in @trash.parcels { parcel.weight <= limit and not is_older(parcel, first) } {
+    sum_same(
+      @trash.parcels.values(),
+      parcel => share_from(parcel, first, limit),
+      parcel => parcel.weight,
+    )
+  }
 }

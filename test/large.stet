@@ -3,7 +3,7 @@ import trashmap { EntryId, TrashMap, root }
 
 const count = 1_000_000
 
-type Numbers = TrashMap<Int, Int>
+type Numbers = TrashMap<Int, Size>
 type Wrong { what: Text }
 
 Wrong is Shown {
@@ -55,7 +55,7 @@ fn many_parcels() {
   for limit in reverse 0..count / 2 { check(map.purge_to_weight(limit).size == 1, "a small purge") }
 }
 
-fn own_weight(value: Int) -> Size { value }
+fn own_weight(value: Size) -> Size { value }
 
 // A program that purges after every removal. Its trash fills up halfway through.
 fn purge_each_time(removals: Size) {
