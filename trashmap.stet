@@ -872,17 +872,4 @@ proof fn TrashMap.weight_from_is_part_of_total(self, first: Parcel<K>, limit: In
   } {
     @weight_from(first, limit) == @trash_weight()
   }
-
-  sum_le(
-    @trash.parcels.values(),
-    parcel => share_from(parcel, first, limit),
-    parcel => parcel.weight,
-  )
-  if every _, parcel in @trash.parcels { parcel.weight <= limit and not is_older(parcel, first) } {
-    sum_same(
-      @trash.parcels.values(),
-      parcel => share_from(parcel, first, limit),
-      parcel => parcel.weight,
-    )
-  }
 }
