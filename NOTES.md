@@ -1,7 +1,13 @@
 # Notes
 
 ## Open questions about the spec
-None.
+1. **What if a save says that its ids have nearly run out?** Ids are Ints, so such a map can't both
+   go on working and always save. For now a save is refused if its next entry's or parcel's id is
+   over 2^62, which leaves every loaded map room for about as many again. A map that has gone past
+   that still works, but `save` fails, so it can't replace a good file with one that won't load. No
+   map gets there by itself: only one whose save was written by hand, with an id near the limit.
+2. **What about a key or value that nests over 256 levels deep within itself?** Stet's readers stop
+   there. For now `save` fails, and names the entry. The nesting of entries has no limit.
 
 ## Rules that must always hold
 1. What I've removed never shows up in a lookup, and never stops me from using its key.
@@ -20,6 +26,15 @@ None.
     been in the trash.
 11. A purge never costs time in proportion to the parcels that it leaves, so I can purge after every
     removal.
+12. Saving changes nothing, and whatever I've done to a map, its save loads. With the same weighing
+    function, the loaded map answers every series of calls as the saved one would have, apart from
+    orders that were never promised.
+13. Whatever bytes I load, I get either a refusal with a true reason, or a map that keeps all of
+    these rules. Loading never panics, hangs, drops a part or repairs anything by a guess.
+14. An id that was given out before a save is never given out again after its load, even if its
+    entry or parcel is long gone.
+15. Loading weighs nothing, and old parcels keep their weights and their exact times.
+16. Saving and loading take time about in proportion to the map's size, at any depth of nesting.
 
 ## Other rules
 - A parcel's age counts from the time that was passed to `remove`, even if the clock was set back.
@@ -39,3 +54,8 @@ None.
   isn't in the trash.
 - `:rename_by` gives up, and the restore is refused, after one more try than the parent has
   children. That only happens if the function repeats itself.
+- A save with bytes after its end isn't a whole save.
+- A save is refused if a parcel weighs more than its entries could have, or if its old parent is in
+  that parcel or an earlier one. Only a live entry can be removed, so no map gets that way.
+- Saving a loaded map gives the same bytes if `save` wrote them. One that was written by hand may
+  come back with its entries in another order.
