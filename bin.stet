@@ -25,7 +25,7 @@ pub type Bin<K: Key + Copy + Owned> {
   by_age: SortedMap<(Moment, Int), ()>,
   by_weight: SortedMap<(Weight, Int), ()>,
   pub readonly weight: Weight,
-  next_number: Int,
+  pub readonly next_number: Int,
 }
   claim every id, parcel in @parcels {
     parcel.id == id and id.number < @next_number and @by_top.get(parcel.top) == id

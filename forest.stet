@@ -17,7 +17,10 @@ type Node<K: Key + Copy + Owned> {
   children: Map<K, EntryId> = Map(),
 }
 
-pub type Forest<K: Key + Copy + Owned> { nodes: Map<EntryId, Node<K>>, next_number: Int }
+pub type Forest<K: Key + Copy + Owned> {
+  nodes: Map<EntryId, Node<K>>,
+  pub readonly next_number: Int,
+}
   claim @nodes.get(root) is some(node) and node.place is none
   claim every id, _ in @nodes { id.number < @next_number }
   // A node is listed by its parent, and is one level deeper, so there are no cycles.

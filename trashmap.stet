@@ -7,9 +7,13 @@ pub module
 // For the same reason, this module's `must only panic explicitly` is in proved.stet.
 must terminate
 
+import bytes
 import ./bin { Bin, is_older }
 import ./forest { Forest, has_no_repeats, same_ids_are_permutation }
+import ./form { EntryRow, ParcelRow }
 import ./ids
+
+part saving
 
 pub type EntryId = ids.EntryId
 pub type ParcelId = ids.ParcelId

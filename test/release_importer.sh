@@ -17,10 +17,11 @@ cat > src/main.stet <<'END'
 must only panic explicitly
 must terminate
 
+import bytes { Bytes }
 import me/trashmap { TrashMap, root }
 
-data Name { text: Text, version: Int = 0 }
-unique type Blob { bytes: Size }  // The package can't copy these.
+data Name is Bytes { text: Text, version: Int = 0 }
+unique type Blob { bytes: Size }  // The package can't copy or save these.
 
 fn blob_size(blob: Blob) -> Size { blob.bytes }
 fn versioned(name: Name, version: Int) -> Name { Name { ..name, version } }
@@ -55,14 +56,19 @@ fn main() {
   blobs.remove(newcomer, now)
   check(blobs.purge_older_than(1h, now).size == 1)
   check(blobs.purge_to_weight(0).size == 1)
+
+  var names = TrashMap<Name, Name>.new()
+  names.remove(names.insert(root, name, name), now)
+  check(not names.save().is_empty())
 }
 END
 
 # A release only checks the methods that the program calls, so a new one has to be called above.
-for method in $(sed -n 's/^pub fn TrashMap\.\([a-z_0-9]*\).*/\1/p' "$package/trashmap.stet"); do
+for method in $(sed -n 's/^pub fn TrashMap\.\([a-z_0-9]*\).*/\1/p' "$package"/*.stet); do
   grep -qF ".$method(" src/main.stet || { echo "The program never calls $method."; exit 1; }
 done
 
+stet accept
 stet release > release.txt || { cat release.txt; exit 1; }
 out/main
 

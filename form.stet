@@ -1,0 +1,22 @@
+// The bytes of a save, which README.md describes. This module knows their layout, and nothing about
+// what makes a map sound.
+import bytes
+
+// The zero byte keeps a text that begins with this word from being taken for a save.
+const mark: [u8] = "trashmap\0".bytes
+const version: u8 = 1
+
+// These are tuples, since a record's bytes would have hashes of its fields' names, which nobody
+// could write by hand. Any change to them needs a new version.
+
+// An entry's id, its parent's id, its key and its value. The last two are encoded by themselves, so
+// that one of the wrong type can be told from a save that was cut short.
+pub type EntryRow = (Int, Int, List<u8>, List<u8>)
+
+// A parcel's id, its time in microseconds, its weight, its top entry and the entries under that.
+pub type ParcelRow = (Int, Int, i128, EntryRow, List<EntryRow>)
+
+// The next entry's id, the next parcel's id, the live entries and the parcels.
+pub type Body = (Int, Int, List<EntryRow>, List<ParcelRow>)
+
+pub fn write(body: Body) -> List<u8> { concat([mark, [version], bytes.encode(body)]) }

@@ -1,0 +1,66 @@
+// Turns a map into bytes.
+part of trashmap
+
+// A loaded map has to have room for more ids, or an insert or a removal would overflow. This leaves
+// it half of them. At a billion a second, a new map would take over a century to get here.
+const max_next_id = 1 << 62
+
+// What saving asks of keys and values. Text and numbers have it, and `T is Bytes` gives it to a T.
+pub trait Savable = bytes.Bytes<bytes.Anywhere>
+
+// Why a map couldn't be saved. In each case, the bytes wouldn't have loaded.
+pub type CannotSave =
+  | too_deep(EntryId)  // That entry's key or value nests within itself, deeper than Stet can read.
+  | out_of_ids         // The next entry's or parcel's id is over 2^62.
+
+pub CannotSave is Shown {
+  fn text(self) -> Text {
+    match self {
+      :too_deep(id) => "entry {id.number}'s key or value is nested too deeply to save"
+      :out_of_ids => "the map has given out too many ids to save"
+    }
+  }
+}
+
+// Returns the whole map as bytes, with its trash, but without its weighing function.
+pub fn TrashMap.save<K: Key + Copy + Owned + Savable, V: Owned + Savable>(self) -> List<u8>
+    fails CannotSave {
+  if max(@forest.next_number, @trash.next_number) > max_next_id { fail :out_of_ids }
+  live = @rows_under(root)
+  parcels = @trash.parcels.values().map(parcel => @parcel_row(parcel))
+  form.write((@forest.next_number, @trash.next_number, live, parcels))
+}
+
+fn TrashMap.parcel_row<K: Key + Copy + Owned + Savable, V: Owned + Savable>(
+  self,
+  parcel: Parcel<K>,
+) -> ParcelRow fails CannotSave {
+  top = @entry_row(parcel.top, parcel.origin)
+  (parcel.id.number, parcel.removed_at.micros(), parcel.weight, top, @rows_under(parcel.top))
+}
+
+// Lists the entries under the top of a tree, with each parent before its children. Loading adds
+// each parent's children in this order, so a second save lists them in the same one.
+fn TrashMap.rows_under<K: Key + Copy + Owned + Savable, V: Owned + Savable>(
+  self,
+  top: EntryId,
+) -> List<EntryRow> fails CannotSave {
+  @forest.branch(top)[1..].map(id => {
+    @entry_row(id, @forest.place_of(id) else panic("only the top of a tree has no place"))
+  })
+}
+
+fn TrashMap.entry_row<K: Key + Copy + Owned + Savable, V: Owned + Savable>(
+  self,
+  id: EntryId,
+  place: Place<K>,
+) -> EntryRow fails CannotSave {
+  (id.number, place.parent.number, encoded(place.key, id), encoded(@values[id], id))
+}
+
+// `bytes.encode` wouldn't take a type that contains itself.
+fn encoded<T: Owned + Savable>(part: T, id: EntryId) -> List<u8> fails CannotSave {
+  var out = List<u8>()
+  bytes.encode_deep_to(part, edit out) catch _ { fail :too_deep(id) }
+  out
+}
