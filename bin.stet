@@ -49,14 +49,14 @@ pub type Bin<K: Key + Copy + Owned> {
     }
   }
 
-internal fn Bin.new() -> Bin<K> {
+internal fn Bin.new(next_number: Int = 1) -> Bin<K> {
   Bin {
     parcels: Map(),
     by_top: Map(),
     by_age: SortedMap.new(),
     by_weight: SortedMap.new(),
     weight: 0,
-    next_number: 1,
+    next_number,
   }
 }
 
@@ -83,12 +83,21 @@ internal fn Bin.add(
 
   id = ParcelId { number: @next_number }
   @next_number += 1
-  @parcels[id] = Parcel { id, top, origin, removed_at, size, weight }
-  @weight = @weight.checked_add(weight) else panic("a Weight holds any total of Sizes")
-  @by_top[top] = id
-  _ = @by_age.put((removed_at, id.number), ())
-  _ = @by_weight.put((weight, id.number), ())
+  @put(Parcel { id, top, origin, removed_at, size, weight })
   id
+}
+
+// Adds a parcel whose id has been given out already.
+internal fn Bin.put(edit self, take parcel: Parcel<K>) {
+  proved require @has_issued(parcel.id) and not @parcels.has(parcel.id)
+  proved require not @by_top.has(parcel.top) and parcel.weight >= 0
+
+  id = parcel.id
+  @weight = @weight.checked_add(parcel.weight) else panic("a Weight holds any total of Sizes")
+  @by_top[parcel.top] = id
+  _ = @by_age.put((parcel.removed_at, id.number), ())
+  _ = @by_weight.put((parcel.weight, id.number), ())
+  @parcels[id] = parcel
 }
 
 internal fn Bin.remove(edit self, id: ParcelId) -> Parcel<K>? {

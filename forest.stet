@@ -47,10 +47,12 @@ pub type Forest<K: Key + Copy + Owned> {
     }
   }
 
-internal fn Forest.new() -> Forest<K> {
+internal fn Forest.new(next_number: Int = 1) -> Forest<K> {
+  proved require next_number >= 1
+
   var nodes = Map<EntryId, Node<K>>()
   nodes[root] = Node { place: none, top: root, depth: 0 }
-  Forest { nodes, next_number: 1 }
+  Forest { nodes, next_number }
 }
 
 internal fn Forest.has(self, id: EntryId) -> Bool { @nodes.has(id) }
@@ -107,11 +109,26 @@ internal fn Forest.add(edit self, take place: Place<K>) -> EntryId {
 
   id = EntryId { number: @next_number }
   @next_number += 1
+  @put(id, place)
+  id
+}
+
+// Adds a node whose id has been given out already.
+internal fn Forest.put(edit self, id: EntryId, take place: Place<K>) {
+  require @has(place.parent)
+  proved require @has_issued(id) and not @has(id) and @child(place.parent, place.key) is none
+
   edit parent = @nodes[place.parent]
   parent.children[place.key] = id
   node = Node { place, top: parent.top, depth: deeper(parent.depth, 1) }
   @nodes[id] = node
-  id
+}
+
+// The same, but as the top of a new tree.
+internal fn Forest.plant(edit self, id: EntryId) {
+  proved require @has_issued(id) and not @has(id)
+
+  @nodes[id] = Node { place: none, top: id, depth: 0 }
 }
 
 // Returns a node and everything under it, with each parent before its children. It's a loop so that

@@ -1,6 +1,7 @@
 // The bytes of a save, which README.md describes. This module knows their layout, and nothing about
 // what makes a map sound.
 import bytes
+import ./bad_save { BadSave }
 
 // The zero byte keeps a text that begins with this word from being taken for a save.
 const mark: [u8] = "trashmap\0".bytes
@@ -20,3 +21,13 @@ pub type ParcelRow = (Int, Int, i128, EntryRow, List<EntryRow>)
 pub type Body = (Int, Int, List<EntryRow>, List<ParcelRow>)
 
 pub fn write(body: Body) -> List<u8> { concat([mark, [version], bytes.encode(body)]) }
+
+// Reads a save, which has to take up all of `saved`. A later version may have any layout after its
+// number, so that's looked at first.
+pub fn read(saved: [u8]) -> Body fails BadSave {
+  rest = saved.strip_prefix(mark) else fail :not_a_save
+  found = rest.first() else fail :not_a_save
+  if found > version { fail :later_version(found) }
+  if found < version { fail :not_a_save }
+  bytes.try_decode<Body>(rest[1..]) else fail :not_a_save
+}

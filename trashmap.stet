@@ -8,12 +8,13 @@ pub module
 must terminate
 
 import bytes
+import ./bad_save
 import ./bin { Bin, is_older }
 import ./forest { Forest, has_no_repeats, same_ids_are_permutation }
 import ./form { EntryRow, ParcelRow }
 import ./ids
 
-part saving
+part saving, loading
 
 pub type EntryId = ids.EntryId
 pub type ParcelId = ids.ParcelId

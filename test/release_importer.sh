@@ -59,7 +59,7 @@ fn main() {
 
   var names = TrashMap<Name, Name>.new()
   names.remove(names.insert(root, name, name), now)
-  check(not names.save().is_empty())
+  check(TrashMap<Name, Name>.load(names.save()).parcels() == names.parcels())
 }
 END
 
