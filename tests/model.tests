@@ -113,6 +113,7 @@ type Step =
   | purge(u8)
   | purge_older_than(Small, Small)
   | purge_to_weight(u8)
+  | reload
 
 type Outcome = done(List<Int>) | refused(Refusal) | purged(List<(Int, List<(Int, Int)>)>)
 type Files = TrashMap<Text, Int>
@@ -128,6 +129,12 @@ fn outcome_of(purged: [trashmap.Purged<Text, Int>]) -> Outcome {
       each => (each.parcel.id.number, each.values.map(((id, value)) => (id.number, value)).sorted())
     )
   )
+}
+
+fn reload(edit files: Files) {
+  saved = files.save()
+  files = Files.load(saved, own_weight)
+  expect files.save() == saved
 }
 
 // Takes a step in the package. The model is only there to say which ids the step picks.
@@ -163,6 +170,10 @@ fn step_files(edit files: Files, model: Model, step: Step) -> Outcome {
       outcome_of([files.purge(parcel(model.pick_parcel(pick))) else return :purged([])])
     :purge_older_than(days, today) => outcome_of(files.purge_older_than(24h * days, moment(today)))
     :purge_to_weight(limit) => outcome_of(files.purge_to_weight(limit % 32))
+    :reload => {
+      reload(edit files) catch problem { panic("a reload failed: {problem}") }
+      :done([])
+    }
   }
 }
 
@@ -190,6 +201,7 @@ fn step_model(edit model: Model, step: Step) -> Outcome {
       while others[count..].sum(bundle => bundle.weight()) > limit % 32 { count += 1 }
       model.purge((too_heavy + others[..count]).map(bundle => bundle.id))
     }
+    :reload => :done([])  // A caller can't tell that it happened.
   }
 }
 
@@ -274,4 +286,13 @@ fn draw_step(edit rng: random.Rng) -> Step {
 test "the package agrees with the model over long histories" {
   var rng = random.new(each(0..30))
   expect_agreement(List.filled_by(200, _ => draw_step(edit rng)))
+}
+
+test "the package agrees with the model if it's reloaded after every step" {
+  var rng = random.new(each(30..45))
+  expect_agreement(List.filled_by(400, at => if at % 2 == 0 {
+    draw_step(edit rng)
+  } else {
+    :reload
+  }))
 }
