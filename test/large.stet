@@ -109,6 +109,45 @@ fn timed<E>(name: Str, run: fn() fails E) fails E {
   Console.print("{name}: {Clock.monotonic() - start}")
 }
 
+// Saves and loads a map, and checks that the loaded one is as it was.
+fn reload(name: Str, map: Numbers) {
+  start = Clock.monotonic()
+  saved = map.save()
+  middle = Clock.monotonic()
+  loaded = Numbers.load(saved, own_weight)
+  Console.print("{name}: saved in {middle - start}, loaded in {Clock.monotonic() - middle}")
+
+  check(loaded.size == map.size and loaded.trash_weight() == map.trash_weight(), "the totals")
+  check(loaded.parcels() == map.parcels(), "the loaded parcels")
+  check(loaded.save() == saved, "the second save")
+}
+
+fn reload_chain() {
+  var map = Numbers.new(own_weight)
+  top = map.insert(root, 0, 0)
+  var last = top
+  for number in 1..count { last = map.insert(last, number, number) }
+  reload("a chain", map)
+  map.remove(top, second(0))
+  reload("a chain in a parcel", map)
+}
+
+fn reload_siblings() {
+  var map = Numbers.new(own_weight)
+  for number in 0..count { map.insert(root, number, number) }
+  reload("one parent", map)
+}
+
+// Their times and their weights are each in another order than their ids.
+fn reload_parcels() {
+  var map = Numbers.new(own_weight)
+  for number in 0..count {
+    map.remove(map.insert(root, 0, number * 104_729 % count), second(number * 7919 % count))
+  }
+
+  reload("separate parcels", map)
+}
+
 fn main() {
   timed("deep", () => deep())
   timed("wide", () => wide())
@@ -117,4 +156,7 @@ fn main() {
   timed("a million purges", () => purge_each_time(count))
   timed("too heavy", () => too_heavy())
   timed("crowded", () => crowded())
+  reload_chain()
+  reload_siblings()
+  reload_parcels()
 }
