@@ -21,7 +21,7 @@ fn main() {
 }
 ```
 
-demo/main.stet is a longer example. The package does no input or output, so it saves nothing, and you pass it the time.
+demo/main.stet is a longer example. The package does no input or output, so you pass it the time, and you store its saves.
 
 ## Live entries
 An entry has an `EntryId`, which it keeps through the trash and back, and which its map never gives out again. Ids are plain numbers with no tag, so use an entry's or a parcel's id only with its own map. Another map takes it for one of its own, and its `purge` could destroy the wrong parcel. `root` is the parent of the top-level entries, and has no key or value.
@@ -60,6 +60,119 @@ An entry has an `EntryId`, which it keeps through the trash and back, and which 
 A refused call changes nothing, and fails with a `Refusal`: `:key_taken(holder)`, `:parent_in_trash(parcel)`, `:no_such_parent` or `:no_such_parcel`. A refused `insert` doesn't hand its value back, so ask `obstacle` first if that can't be copied.
 
 `insert`, `get` and `find` take constant time on average. A removal, a restore or a purge takes time in proportion to the parcel's size, plus the logarithm of the number of parcels, so you can purge after every removal. `:rename_by` adds a try for each key that's taken, so restoring n parcels with one key takes about n²/2 tries. Nesting can be any depth.
+
+## Saving and loading
+| Call | What it does |
+|-|-|
+| `save()` | Returns the whole map, with its trash, as bytes. |
+| `TrashMap<K, V>.load(saved, weigh)` | Makes a map from those bytes, in any later run. Entries and parcels keep their ids, and new ones get the ids that they'd have got. `weigh` is as for `new`, and is only for later removals: old parcels keep their weights. |
+
+This program keeps its map in a file. It only starts afresh if there's no file, and stops without touching one that's refused.
+
+```stet
+import bytes { Bytes }
+import io
+import me/trashmap { TrashMap, root }
+
+data Note { text: Text, stars: Int = 0 }
+Note is Bytes { is_saved = true }
+
+type Notes = TrashMap<Text, Note>
+
+const file: Path = "notes.save"
+
+fn open_notes() -> Notes {
+  saved = io.read(file) catch io.Error { reason: :missing, .. } { return Notes.new() }
+  Notes.load(saved)
+}
+
+fn main() -> u8 {
+  var notes = open_notes() catch problem {
+    return io.report(1, "notes.save was left as it is: {problem}")
+  }
+
+  if notes.parcels().first() is some(parcel) {
+    notes.restore(parcel.id)
+    Console.print("Restored {parcel.origin.key}.")
+  } else {
+    id = notes.find(root, "trip") else notes.insert(root, "trip", Note { text: "Rome" })
+    notes.remove(id, Clock.now())
+    Console.print("Removed trip. Run this again to get it back.")
+  }
+
+  io.save(file, notes.save())  // A crash leaves the old file or the new one, and never a part.
+  0
+}
+```
+
+Before you release it, run `stet needs src/main.stet --fix` to let it use that file, and `stet accept` to record `Note`.
+
+Text and numbers can be saved as they are, as keys or as values. A type of your own needs a line for `Bytes`, or a `StandIn` that says what to write for it (`stet doc BYTES`). A map of other types can do everything but save and load.
+
+A bad save is refused whole. `load` then fails with a `BadSave`, which you can match on or print:
+
+| Reason | What it means |
+|-|-|
+| `:not_a_save` | It's something else, or it was cut short, or it has bytes after its end. |
+| `:later_version(number)` | It's in a later version of the form. |
+| `:wrong_type(entry)` | That entry's key or value doesn't read as your type. |
+| `:broken_rule(flaw)` | It describes a map that would break a rule. The `Flaw` says which, and holds the id of the entry or parcel. They're listed under "The form". |
+
+Saving and loading take time about in proportion to the map's size, at any depth. They have these limits:
+- **Some damage goes unnoticed.** A save has no checksum, so if a changed byte leaves a sound map, such as one with another letter in a value, that map is loaded. Nor does it name its types, so a number can be read as another kind of number.
+- **A loaded map knows nothing of what happened after its save.** So it can give out again an id that was given after that. If you keep ids elsewhere, save the map before you store them.
+- **`save` fails rather than give bytes that wouldn't load.** Its `CannotSave` is `:too_deep(entry)` if that entry's key or value is of a type that contains itself, and nests more than Stet's 256 levels. It's `:out_of_ids` if the next id is over 2^62, which takes a map that was loaded from a save written by hand.
+- **Your types have to read back as they were written.** One with a `skip`, or a `StandIn` that loses something or panics, does the same here.
+
+### The form
+A save begins with the eight letters `trashmap`, a zero byte, and a byte for its version, which is 1. Every later version will begin in the same way. The rest is one list:
+
+| Part | It's a list of |
+|-|-|
+| The rest of the save | The next entry's id, the next parcel's id, a list of the live entries, and a list of the parcels |
+| An entry | Its id, its parent's id, its key and its value. The root's id is 0, and it isn't listed. |
+| A parcel | Its id, its time in microseconds since the start of 1970 (UTC), its weight, its top entry, and a list of its other entries. The top entry's parent and key are the parcel's origin. |
+
+These are in Stet's binary format, so `bytes.encode` writes them from tuples and Lists. Each thing starts with a byte that's its kind plus a number n:
+
+| Thing | Kind, in hex | n | What follows |
+|-|-|-|-|
+| A number from 0 up | 00 | The number | |
+| A negative number | 20 | -1 minus the number | |
+| A text, or a run of bytes | 40 | How many bytes it has | The bytes, in UTF-8 for a text |
+| A list | 60 | How many items it has | The items |
+
+If n is 24 or more, add 23 plus its size in bytes to the kind instead, and put n next, lowest byte first, in as few bytes as it takes. So 300 is `19 2c 01`. A weight of 2^63 or more is a list of two numbers: its high 64 bits, and then its low ones.
+
+A key or a value is a run of bytes, which holds what `bytes.encode` gives for it. For a text or a number that's as above, so the key "a" is `42 41 61`. `stet doc BYTES.binary` has records and the other types.
+
+In this save "a" (7) is live, and "b" (1), which holds "c" (300), is in the trash:
+
+```text
+74 72 61 73 68 6d 61 70 00 01      "trashmap", a zero and version 1
+64 04 02                           the next entry is 4, and the next parcel is 2
+61                                 one live entry:
+   64 01 00 42 41 61 41 07           entry 1, under the root, "a", 7
+61                                 one parcel:
+   65 01 1a 40 42 0f 19 2d 01        parcel 1, removed 1,000,000 microseconds into 1970, weighs 301
+   64 02 00 42 41 62 41 01           its top is entry 2, from under the root, "b", 1
+   61                                one other entry:
+      64 03 02 42 41 63 43 19 2c 01    entry 3, under entry 2, "c", 300
+```
+
+A save in that form loads if it keeps these rules. Parcels can be in any order.
+
+| Rule | Its `Flaw` |
+|-|-|
+| Each next id is from 1 to 2^62. | `:next_entry_out_of_range`, `:next_parcel_out_of_range` |
+| An entry's or a parcel's id is at least 1, and less than the next one. | `:entry_not_issued`, `:parcel_not_issued` |
+| No two entries have one id, and no two parcels do. | `:entry_repeated`, `:parcel_repeated` |
+| A live entry's parent is the root, or comes before it in the same list. The same goes for a parcel's other entries, with its top in place of the root. | `:parent_missing` |
+| No two entries have one parent and key, leaving aside the tops of parcels. | `:key_repeated` |
+| A time is from -2^59 to 2^59. | `:time_out_of_range` |
+| A weight is at least 0, and at most 2^56 for each of the parcel's entries. | `:weight_out_of_range` |
+| The id of a parcel's old parent is at least 0, and less than the next entry's. That entry needn't be in the save. | `:old_parent_not_issued` |
+| If that parent is in a parcel, it's one with a higher id, since it was removed later. | `:old_parent_not_live` |
 
 ## What's proved
 **Lookups**

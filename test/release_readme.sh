@@ -1,5 +1,5 @@
 #!/bin/sh
-# Follows README.md as a new user would: adds the package to a new program, and releases the example.
+# Follows README.md as a new user would: adds the package to a new program, and releases each example.
 # It starts in the package's folder.
 set -eu
 
@@ -10,6 +10,26 @@ trap 'rm -rf "$scratch"' EXIT
 stet new "$scratch/app" tool empty
 cd "$scratch/app"
 stet add "$package" me/trashmap
-sed -n '/^```stet$/,/^```$/p' "$package/README.md" | grep -v '^```' > src/main.stet
+
+copy_example() {
+  awk -v wanted="$1" '/^```/ { inside = /stet/ && ++seen == wanted; next } inside' \
+    "$package/README.md" > src/main.stet
+}
+
+copy_example 1
 stet release
 test "$(out/main)" = "trip (1)/packing"
+
+copy_example 2
+stet needs src/main.stet --fix
+stet accept
+stet release
+test "$(out/main)" = "Removed trip. Run this again to get it back."
+test "$(out/main)" = "Restored trip."
+
+# A file that's refused is left as it was.
+head -c 20 notes.save > damaged
+cp damaged notes.save
+if out/main 2> complaint; then exit 1; fi
+grep -F "it isn't a whole save" complaint
+cmp damaged notes.save

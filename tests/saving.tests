@@ -7,6 +7,7 @@ type Files = TrashMap<Text, Int>
 fn own_weight(value: Int) -> Size { value }
 fn day(number: Int) -> Moment { Moment.epoch() + 24h * number }
 
+// This is the example in README.md.
 fn by_hand() -> List<u8> {
   listing = """
     74 72 61 73 68 6d 61 70 00 01
@@ -145,6 +146,9 @@ test "the heaviest parcel that its entries can make comes back" {
 
   reload(edit files)
   expect files.trash_weight() == i128(1 << 56) * 257
+
+  // As README.md says, that's written as its high and low 64 bits.
+  expect files.save().contains([0x62, 1, 0x1f, 0, 0, 0, 0, 0, 0, 0, 1])
 }
 
 data Card is Bytes { title: Text, number: Int, marks: List<Int> }
