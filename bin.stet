@@ -8,6 +8,9 @@ import ./ids { EntryId, ParcelId }
 // A total of Sizes. It's wide enough that no number of them that fits in memory can overflow it.
 pub type Weight = i128
 
+// The largest Size, and so the most that one entry can weigh.
+pub const max_entry_weight: Weight = 1 << 56
+
 // What one removal put in the trash.
 pub data Parcel<K> {
   id: ParcelId,
@@ -27,10 +30,11 @@ pub type Bin<K: Key + Copy + Owned> {
   pub readonly weight: Weight,
   pub readonly next_number: Int,
 }
+  claim @next_number >= 1
   claim every id, parcel in @parcels {
-    parcel.id == id and id.number < @next_number and @by_top.get(parcel.top) == id
+    parcel.id == id and 1 <= id.number < @next_number and @by_top.get(parcel.top) == id
   }
-  claim every _, parcel in @parcels { parcel.weight >= 0 }
+  claim every _, parcel in @parcels { 0 <= parcel.weight <= parcel.size * max_entry_weight }
   claim every top, id in @by_top { @parcels.get(id) is some(parcel) and parcel.top == top }
   claim @weight == @parcels.values().sum(parcel => parcel.weight)
   claim @by_age.is_valid()
@@ -50,6 +54,8 @@ pub type Bin<K: Key + Copy + Owned> {
   }
 
 internal fn Bin.new(next_number: Int = 1) -> Bin<K> {
+  proved require next_number >= 1
+
   Bin {
     parcels: Map(),
     by_top: Map(),
@@ -68,7 +74,7 @@ internal fn Bin.add(
   size: Size,
   weight: Weight,
 ) -> ParcelId {
-  proved require not @by_top.has(top) and weight >= 0
+  proved require not @by_top.has(top) and 0 <= weight <= size * max_entry_weight
   claim not (old self).has_issued(result) and @has_issued(result)
   claim not (old @parcels).has(result) and @by_top.get(top) == result
   claim @parcels.get(result)
@@ -89,8 +95,9 @@ internal fn Bin.add(
 
 // Adds a parcel whose id has been given out already.
 internal fn Bin.put(edit self, take parcel: Parcel<K>) {
-  proved require @has_issued(parcel.id) and not @parcels.has(parcel.id)
-  proved require not @by_top.has(parcel.top) and parcel.weight >= 0
+  proved require 1 <= parcel.id.number < @next_number and not @parcels.has(parcel.id)
+  proved require not @by_top.has(parcel.top)
+  proved require 0 <= parcel.weight <= parcel.size * max_entry_weight
 
   id = parcel.id
   @weight = @weight.checked_add(parcel.weight) else panic("a Weight holds any total of Sizes")

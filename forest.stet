@@ -22,7 +22,7 @@ pub type Forest<K: Key + Copy + Owned> {
   pub readonly next_number: Int,
 }
   claim @nodes.get(root) is some(node) and node.place is none
-  claim every id, _ in @nodes { id.number < @next_number }
+  claim every id, _ in @nodes { 0 <= id.number < @next_number }
   // A node is listed by its parent, and is one level deeper, so there are no cycles.
   claim every id, node in @nodes {
     if node.place is some(place) {
@@ -116,7 +116,8 @@ internal fn Forest.add(edit self, take place: Place<K>) -> EntryId {
 // Adds a node whose id has been given out already.
 internal fn Forest.put(edit self, id: EntryId, take place: Place<K>) {
   require @has(place.parent)
-  proved require @has_issued(id) and not @has(id) and @child(place.parent, place.key) is none
+  proved require 0 < id.number < @next_number and not @has(id)
+  proved require @child(place.parent, place.key) is none
 
   edit parent = @nodes[place.parent]
   parent.children[place.key] = id
@@ -126,7 +127,7 @@ internal fn Forest.put(edit self, id: EntryId, take place: Place<K>) {
 
 // The same, but as the top of a new tree.
 internal fn Forest.plant(edit self, id: EntryId) {
-  proved require @has_issued(id) and not @has(id)
+  proved require 0 < id.number < @next_number and not @has(id)
 
   @nodes[id] = Node { place: none, top: id, depth: 0 }
 }
@@ -292,6 +293,35 @@ pub spec fn Forest.keys_down_to(self, id: EntryId) -> [K] {
   @keys_down_to(place.parent) + [place.key]
 }
 
+// How many nodes a tree has, with its top.
+pub spec fn Forest.tree_size(self, top: EntryId) -> Int {
+  opaque
+
+  @tree(top).size
+}
+
+pub spec fn Forest.tree(self, top: EntryId) -> [EntryId] {
+  claim has_no_repeats(result)
+  claim every id: EntryId { result.has(id) == (@top_of(id) == top) }
+
+  @nodes.keys().filter(id => @top_of(id) == top)
+}
+
+// Whether the trees have the sizes that they'd have if `count` nodes had gone from one to another.
+// With no `from` the nodes are new, and with no `to` they've been deleted.
+pub spec fn Forest.has_moved(
+  self,
+  before: Forest<K>,
+  count: Int,
+  from: EntryId?,
+  to: EntryId?,
+) -> Bool {
+  every top: EntryId {
+    @tree_size(top) + (if from == top { count } else { 0 })
+      == before.tree_size(top) + (if to == top { count } else { 0 })
+  }
+}
+
 // Whether each node in a list, other than `start`, comes after its parent.
 spec fn Forest.lists_parents_first(self, ids: [EntryId], start: EntryId) -> Bool {
   every at, id in ids {
@@ -345,6 +375,47 @@ pub proof fn Forest.tree_is_branch(self, id: EntryId, top: EntryId) {
   decreases @depth_of(id)
 
   if @place_of(id) is some(place) { @tree_is_branch(place.parent, top) }
+}
+
+pub proof fn Forest.is_no_higher(self, id: EntryId, ancestor: EntryId) {
+  claim if @is_within(id, ancestor) { @depth_of(id) >= @depth_of(ancestor) }
+  decreases @depth_of(id)
+
+  if @place_of(id) is some(place) { @is_no_higher(place.parent, ancestor) }
+}
+
+pub proof fn Forest.tree_size_is_count(self, top: EntryId, ids: [EntryId]) {
+  require has_no_repeats(ids) and every id: EntryId { ids.has(id) == (@top_of(id) == top) }
+  claim @tree_size(top) == ids.size
+
+  same_ids_are_permutation(ids, @tree(top))
+  permutation_size(ids, @tree(top))
+}
+
+pub proof fn Forest.count_move(
+  self,
+  before: Forest<K>,
+  moved: [EntryId],
+  from: EntryId?,
+  to: EntryId?,
+) {
+  require has_no_repeats(moved) and from != to
+  require every id in moved { before.top_of(id) == from and @top_of(id) == to }
+  require every id: EntryId { moved.has(id) or @top_of(id) == before.top_of(id) }
+  claim @has_moved(before, moved.size, from, to)
+
+  prove every top: EntryId {
+    @tree_size(top) + (if from == top { moved.size } else { 0 })
+      == before.tree_size(top) + (if to == top { moved.size } else { 0 })
+  } by {
+    if from == top {
+      before.tree_size_is_count(top, @tree(top) + moved)
+    } else if to == top {
+      @tree_size_is_count(top, before.tree(top) + moved)
+    } else {
+      @tree_size_is_count(top, before.tree(top))
+    }
+  }
 }
 
 // A list of taken keys that's longer than the parent has children must have some key twice.

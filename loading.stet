@@ -24,8 +24,15 @@ pub fn TrashMap.load<K: Key + Copy + Owned + Savable, V: Owned + Savable>(
     trash: Bin.new(next_parcel),
   }
 
+  proof loader.forest.tree_size_is_count(root, [root])
   loader.add_under(root, live)
-  for row in parcels { loader.add_parcel(row) }
+  for row in parcels {
+    invariant loader.forest.tree_size(root) == live.size + 1
+      and parcels_match(loader.forest, loader.trash)
+
+    loader.add_parcel(row)
+  }
+
   loader.check_old_parents()
 
   Loader { forest, values, trash } = take loader
@@ -38,20 +45,35 @@ type Loader<K: Key + Copy + Owned + Savable, V: Owned + Savable> {
   values: Map<EntryId, V>,
   trash: Bin<K>,
 }
+  claim every id: EntryId { @values.has(id) == (@forest.has(id) and id != root) }
+  claim every id: EntryId {
+    @trash.by_top.has(id) == (@forest.top_of(id) == id and id != root)
+  }
 
 // Adds the entries under the top of a tree. Each one's parent has to be in that tree already, which
 // also rules out cycles.
 fn Loader.add_under(edit self, top: EntryId, rows: [EntryRow]) fails BadSave {
-  for row in rows {
+  claim identical(@trash, old @trash) and @forest.next_number == old @forest.next_number
+  claim if succeeds { @forest.has_moved(old @forest, rows.size, none, top) }
+
+  for at, row in rows {
+    invariant identical(@trash, old @trash) and @forest.next_number == old @forest.next_number
+    invariant @forest.has_moved(old @forest, at, none, top)
+
     (id, place, value) = @read_entry(row)
     if @forest.top_of(place.parent) != top { fail :broken_rule(:parent_missing(id)) }
     if @forest.child(place.parent, place.key) is not none { fail :broken_rule(:key_repeated(id)) }
+    spec before = @forest
     @forest.put(id, place)
+    proof @forest.count_move(before, [id], none, top)
     @values[id] = value
   }
 }
 
 fn Loader.add_parcel(edit self, row: ParcelRow) fails BadSave {
+  claim if succeeds { @forest.tree_size(root) == (old @forest).tree_size(root) }
+  claim if succeeds and parcels_match(old @forest, old @trash) { parcels_match(@forest, @trash) }
+
   (number, micros, weight, top_row, rows) = row
   id = ParcelId { number }
   if not (1 <= number < @trash.next_number) { fail :broken_rule(:parcel_not_issued(id)) }
@@ -60,7 +82,9 @@ fn Loader.add_parcel(edit self, row: ParcelRow) fails BadSave {
 
   // Each entry weighs a Size. Allowing more would let the trash's total overflow.
   size = rows.size + 1
-  if not (0 <= weight <= i128(size) * (1 << 56)) { fail :broken_rule(:weight_out_of_range(id)) }
+  if not (0 <= weight <= i128(size) * max_entry_weight) {
+    fail :broken_rule(:weight_out_of_range(id))
+  }
 
   // The old parent may have been purged, so it needn't be in the save.
   (top, origin, value) = @read_entry(top_row)
@@ -69,9 +93,11 @@ fn Loader.add_parcel(edit self, row: ParcelRow) fails BadSave {
   }
 
   @forest.plant(top)
+  proof @forest.count_move(old @forest, [top], none, top)
+  proof @forest.tree_size_is_count(top, [top])
   @values[top] = value
-  @add_under(top, rows)
   @trash.put(Parcel { id, top, origin, removed_at, size, weight })
+  @add_under(top, rows)
 }
 
 // Reads an entry, and checks that it can have its id.
@@ -88,6 +114,8 @@ fn Loader.read_entry(self, row: EntryRow) -> (EntryId, Place<K>, V) fails BadSav
 // A parcel's old parent was live when the parcel was made, so it can only be in a later one.
 // Otherwise two parcels could each be waiting for the other to be restored.
 fn Loader.check_old_parents(self) fails BadSave {
+  claim succeeds == parents_left_later(@forest, @trash)
+
   for id, parcel in @trash.parcels {
     top = @forest.top_of(parcel.origin.parent) else continue
     if @trash.by_top.get(top) is some(holder) and holder.number <= id.number {

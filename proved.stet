@@ -252,3 +252,6 @@ fn byte_count(note: Text) -> Size { note.size }
 
 // A stored function is only covered by the proofs if something here stores it.
 pub fn new_notes() -> Notes { Notes.new(byte_count) }
+
+// Saving and loading are only proved for the types that something here calls them with.
+pub fn reload(notes: Notes) -> Notes { Notes.load(notes.save(), byte_count) }

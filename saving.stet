@@ -35,6 +35,8 @@ fn TrashMap.parcel_row<K: Key + Copy + Owned + Savable, V: Owned + Savable>(
   self,
   parcel: Parcel<K>,
 ) -> ParcelRow fails CannotSave {
+  proved require @parcel(parcel.id) == parcel
+
   top = @entry_row(parcel.top, parcel.origin)
   (parcel.id.number, parcel.removed_at.micros(), parcel.weight, top, @rows_under(parcel.top))
 }
@@ -45,6 +47,8 @@ fn TrashMap.rows_under<K: Key + Copy + Owned + Savable, V: Owned + Savable>(
   self,
   top: EntryId,
 ) -> List<EntryRow> fails CannotSave {
+  proved require @forest.top_of(top) == top
+
   @forest.branch(top)[1..].map(id => {
     @entry_row(id, @forest.place_of(id) else panic("only the top of a tree has no place"))
   })
@@ -55,6 +59,8 @@ fn TrashMap.entry_row<K: Key + Copy + Owned + Savable, V: Owned + Savable>(
   id: EntryId,
   place: Place<K>,
 ) -> EntryRow fails CannotSave {
+  proved require @values.has(id)
+
   (id.number, place.parent.number, encoded(place.key, id), encoded(@values[id], id))
 }
 

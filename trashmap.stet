@@ -9,12 +9,12 @@ must terminate
 
 import bytes
 import ./bad_save
-import ./bin { Bin, is_older }
+import ./bin { Bin, is_older, max_entry_weight }
 import ./forest { Forest, has_no_repeats, same_ids_are_permutation }
 import ./form { EntryRow, ParcelRow }
 import ./ids
 
-part saving, loading
+part agreement, loading, saving
 
 pub type EntryId = ids.EntryId
 pub type ParcelId = ids.ParcelId
@@ -76,6 +76,7 @@ pub type TrashMap<K: Key + Copy + Owned, V: Owned> {
   claim every id: EntryId {
     @trash.by_top.has(id) == (@forest.top_of(id) == id and id != root)
   }
+  claim parts_agree(@forest, @trash, @size)
   // A parcel finds its parent by id, so an id that has left the map must never come back.
   claim every pub method except [get] { @keeps_ids_retired(old self) }
   claim every pub method except [get] { identical(@weigh, old @weigh) }
@@ -99,7 +100,9 @@ pub fn TrashMap.new(take weigh: fn(V) -> Size = one_each) -> TrashMap<K, V> {
   claim every id: EntryId { result.holds(id) == (id == root) }
   claim identical(result.weigh, weigh) and result.size == 0
 
-  TrashMap { forest: Forest.new(), values: Map(), trash: Bin.new(), weigh, size: 0 }
+  forest = Forest<K>.new()
+  proof forest.tree_size_is_count(root, [root])
+  TrashMap { forest, values: Map(), trash: Bin.new(), weigh, size: 0 }
 }
 
 fn one_each<V: Owned>(_value: V) -> Size { 1 }
@@ -202,6 +205,7 @@ pub fn TrashMap.insert(edit self, parent: EntryId, take key: K, take value: V) -
 
   if @obstacle(parent, key) is some(refusal) { fail refusal }
   id = @forest.add(Place { parent, key })
+  proof agree_after_insert(old self, @forest, id)
   @values[id] = value
   @size += 1
   id
@@ -262,7 +266,9 @@ pub fn TrashMap.remove(edit self, id: EntryId, now: Moment) -> ignorable ParcelI
   proof same_ids_are_permutation(branch, (old self).entries_within(id))
   proof permutation_size(branch, (old self).entries_within(id))
   @size = Size.of(@size - branch.size) else panic("each of those entries was counted as live")
-  @trash.add(id, origin, now, branch.size, weight)
+  added = @trash.add(id, origin, now, branch.size, weight)
+  proof agree_after_removal(old self, @forest, @trash, added, branch)
+  added
 }
 
 // Returns what an entry and everything under it weigh. Its caller has to prove that the map is
@@ -271,9 +277,11 @@ fn TrashMap.weigh_branch(self, top: EntryId, at_start: ProofOnly<TrashMap<K, V>>
   proved require identical(self, at_start)
   proved require @has(top) and top != root
   claim result == @entries_within(top).sum(each => @weight_of(each))
+  claim result <= @entries_within(top).size * max_entry_weight
 
   branch = @forest.branch(top)
   proof same_ids_are_permutation(branch, @entries_within(top))
+  proof sum_bounds(@entries_within(top), each => @weight_of(each), 0, max_entry_weight)
   branch.sum(entry => i128(@weigh(@values[entry])))
 }
 
@@ -470,6 +478,7 @@ pub fn TrashMap.restore_to(
   if @obstacle(parent, key) is some(refusal) { fail refusal }
   parcel = @trash.remove(id) else panic("the parcel was just found")
   @forest.attach(parcel.top, Place { parent, key })
+  proof agree_without_parcel(old self, @forest, @trash, parcel, root)
   @size = Size.of(@size + parcel.size) else panic("the entries all fit in memory")
   parcel.top
 }
@@ -494,6 +503,7 @@ pub fn TrashMap.purge(edit self, id: ParcelId) -> ignorable Purged<K, V>? {
 
   parcel = try @trash.remove(id)
   entries = @forest.delete(parcel.top)
+  proof agree_without_parcel(old self, @forest, @trash, parcel, none)
   var values = List<(EntryId, V)>()
   for at, entry in entries {
     invariant values.size == at and every i in 0..at {
