@@ -200,6 +200,11 @@ A save in that form loads if it keeps these rules. Parcels can be in any order.
 - A parcel that's too heavy to stay never costs another: the same parcels are left as if it hadn't been in the trash.
 - A purge hands back each parcel that it took, oldest first, with each of its values once.
 
+**Saving and loading**
+- Whatever you've done to a map, `load` accepts the bytes that `save` gives for it. The loaded map has the same entries, with their ids, places and values, the same parcels, the same size and trash weight, and the same next ids. It has the weighing function that you gave to `load`.
+- An id that was given out before a save isn't given out after its load, whatever changes follow, even if its entry or parcel is long gone.
+- Whatever bytes it came from, a loaded map is one that all the other proofs hold for. Like any map, its size and its parcels' sizes are true counts of their entries, and no two parcels hold each other's old parents.
+
 **Every call**
 - Only a removal disturbs a live entry, and only a purge destroys a value, unless you change it yourself through `get`.
 - No entry's or parcel's id is given out twice. So once a parcel's parent has been purged, no later entry is taken for that parent.
@@ -208,12 +213,15 @@ A save in that form loads if it keeps these rules. Parcels can be in any order.
 
 ### Where the proofs stop
 - They're checked for maps from Int to Size and, apart from some lookups, from Text to Text. Those about a series of calls are in proved.stet, and are for Text.
+- Those about saving rest on Stet's own claims for its binary format.
 - They use the weighing and renaming functions that are in this project, and suppose that those return. To have a rule proved for your own types and functions, claim it on a function of yours that calls the package.
 - They're about calls that return. A few assumptions about the package's own counts and indexes are checked at run time, and would panic if they were wrong.
 
 ## What's only tested
-Examples test how `numbered` spells a key, the defaults (an entry weighs 1, and a restore refuses) and the words of a `Refusal`. The package is also compared with a plain model over random histories.
+That a loaded map answers every series of calls as the saved one would have is tested, by reloading in the model's histories. So is that a second save has the same bytes, that loading weighs nothing, that the form is as described above, and that `save` only fails with `:too_deep` when it has to. Each reason for refusing a save is tested by examples, and one save is cut at every byte, and has every byte changed to every other.
 
-No costs are proved. test/large.stet runs a million entries: deep, wide, in separate parcels, with a purge after each removal, too heavy to stay, and in the way of a `:rename_by`.
+Examples test how `numbered` spells a key, the defaults (an entry weighs 1, and a restore refuses) and the words of a `Refusal` and a `BadSave`. The package is also compared with a plain model over random histories.
 
-Two scripts in test/ add the package to a new program and release it: the example above, and one that calls every method under `must only panic explicitly` and `must terminate`. A program can't use it under `must not panic`, because of the package's checks at run time.
+No costs are proved. test/large.stet runs a million entries: deep, wide, in separate parcels, with a purge after each removal, too heavy to stay, and in the way of a `:rename_by`. It also reloads a million entries in a chain, under one parent, in separate parcels and in one parcel.
+
+Two scripts in test/ add the package to a new program and release it: the two examples above, and one that calls every method under `must only panic explicitly` and `must terminate`. A program can't use it under `must not panic`, because of the package's checks at run time.

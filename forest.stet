@@ -161,6 +161,23 @@ internal fn Forest.branch(self, start: EntryId) -> List<EntryId> {
   found
 }
 
+// Returns a tree's nodes other than its top, with each parent before its children.
+internal fn Forest.under(self, top: EntryId) -> List<EntryId> {
+  proved require @top_of(top) == top
+  claim every id: EntryId { result.has(id) == (@top_of(id) == top and id != top) }
+  claim has_no_repeats(result) and @tree_size(top) == result.size + 1
+  claim every at, id in result {
+    @place_of(id) is some(place) and (place.parent == top or result[..at].has(place.parent))
+  }
+
+  var branch = @branch(top)
+  prove every id: EntryId { branch.has(id) == (@top_of(id) == top) } by { @tree_is_branch(id, top) }
+  proof @tree_size_is_count(top, branch)
+  prove branch[0] == top
+  branch.remove(0)
+  branch
+}
+
 // Cuts a branch off, to make a tree of its own, and returns its nodes.
 internal fn Forest.detach(edit self, start: EntryId) -> List<EntryId> {
   require @place_of(start) is not none

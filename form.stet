@@ -20,14 +20,26 @@ pub type ParcelRow = (Int, Int, i128, EntryRow, List<EntryRow>)
 // The next entry's id, the next parcel's id, the live entries and the parcels.
 pub type Body = (Int, Int, List<EntryRow>, List<ParcelRow>)
 
-pub fn write(body: Body) -> List<u8> { concat([mark, [version], bytes.encode(body)]) }
+pub fn write(body: Body) -> List<u8> {
+  claim spells(result, body)
+
+  concat([mark, [version], bytes.encode(body)])
+}
 
 // Reads a save, which has to take up all of `saved`. A later version may have any layout after its
 // number, so that's looked at first.
 pub fn read(saved: [u8]) -> Body fails BadSave {
+  claim every body: Body {
+    if spells(saved, body) { succeeds and result == body }
+  }
+
   rest = saved.strip_prefix(mark) else fail :not_a_save
   found = rest.first() else fail :not_a_save
   if found > version { fail :later_version(found) }
   if found < version { fail :not_a_save }
   bytes.try_decode<Body>(rest[1..]) else fail :not_a_save
+}
+
+pub spec fn spells(saved: [u8], body: Body) -> Bool {
+  saved.starts_with(mark + [version]) and bytes.spells(saved[mark.size + 1..], body)
 }

@@ -9,7 +9,26 @@ pub fn TrashMap.load<K: Key + Copy + Owned + Savable, V: Owned + Savable>(
   saved: [u8],
   take weigh: fn(V) -> Size = one_each,
 ) -> TrashMap<K, V> fails BadSave {
-  (next_entry, next_parcel, live, parcels) = form.read(saved)
+  claim every source: TrashMap<K, V> {
+    if reads_back<K, V>() and source.is_saved_as(saved) { succeeds and result.is_same_as(source) }
+  }
+
+  claim if succeeds { identical(result.weigh, weigh) }
+
+  TrashMap.from_body(form.read(saved), weigh)
+}
+
+fn TrashMap.from_body<K: Key + Copy + Owned + Savable, V: Owned + Savable>(
+  body: Body,
+  take weigh: fn(V) -> Size,
+) -> TrashMap<K, V> fails BadSave {
+  claim every source: TrashMap<K, V> {
+    if reads_back<K, V>() and source.is_written_as(body) { succeeds and result.is_same_as(source) }
+  }
+
+  claim if succeeds { identical(result.weigh, weigh) }
+
+  (next_entry, next_parcel, live, parcels) = body
   if not (1 <= next_entry <= max_next_id) {
     fail :broken_rule(:next_entry_out_of_range(EntryId { number: next_entry }))
   }
@@ -24,13 +43,34 @@ pub fn TrashMap.load<K: Key + Copy + Owned + Savable, V: Owned + Savable>(
     trash: Bin.new(next_parcel),
   }
 
+  prove every source: TrashMap<K, V> {
+    if source.is_written_as(body) { source.size == live.size }
+  }
+
   proof loader.forest.tree_size_is_count(root, [root])
   loader.add_under(root, live)
-  for row in parcels {
+  for at, row in parcels {
     invariant loader.forest.tree_size(root) == live.size + 1
       and parcels_match(loader.forest, loader.trash)
+    invariant every id: ParcelId {
+      loader.trash.parcels.has(id) == any earlier in 0..at { parcels[earlier].0 == id.number }
+    }
+
+    invariant every source: TrashMap<K, V> {
+      if reads_back<K, V>() and source.is_written_as(body) { loader.has_whole_trees_of(source) }
+    }
 
     loader.add_parcel(row)
+  }
+
+  prove every source: TrashMap<K, V> {
+    if reads_back<K, V>() and source.is_written_as(body) {
+      loader.is_all_of(source)
+        and parents_left_later(loader.forest, loader.trash)
+        and loader.trash.weight == source.trash_weight()
+    }
+  } by {
+    loader.has_all_with_every_parcel(source)
   }
 
   loader.check_old_parents()
@@ -55,24 +95,93 @@ type Loader<K: Key + Copy + Owned + Savable, V: Owned + Savable> {
 fn Loader.add_under(edit self, top: EntryId, rows: [EntryRow]) fails BadSave {
   claim identical(@trash, old @trash) and @forest.next_number == old @forest.next_number
   claim if succeeds { @forest.has_moved(old @forest, rows.size, none, top) }
+  claim every source: TrashMap<K, V> {
+    if (old self).is_ready_for(source, top, rows) {
+      succeeds and @is_part_of(source) and every id: EntryId {
+        @forest.has(id) == ((old @forest).has(id) or source.forest.top_of(id) == top)
+      }
+    }
+  }
 
   for at, row in rows {
     invariant identical(@trash, old @trash) and @forest.next_number == old @forest.next_number
     invariant @forest.has_moved(old @forest, at, none, top)
+    invariant every id: EntryId {
+      @forest.has(id)
+        == ((old @forest).has(id) or any earlier in 0..at { rows[earlier].0 == id.number })
+    }
 
-    (id, place, value) = @read_entry(row)
-    if @forest.top_of(place.parent) != top { fail :broken_rule(:parent_missing(id)) }
-    if @forest.child(place.parent, place.key) is not none { fail :broken_rule(:key_repeated(id)) }
-    spec before = @forest
-    @forest.put(id, place)
-    proof @forest.count_move(before, [id], none, top)
-    @values[id] = value
+    invariant every source: TrashMap<K, V> {
+      if (old self).is_ready_for(source, top, rows) { @is_part_of(source) }
+    }
+
+    @add_entry(top, row)
   }
+}
+
+fn Loader.add_entry(edit self, top: EntryId, row: EntryRow) fails BadSave {
+  spec added = EntryId { number: row.0 }
+
+  claim identical(@trash, old @trash) and @forest.next_number == old @forest.next_number
+  claim if succeeds { @forest.has_moved(old @forest, 1, none, top) }
+  claim if succeeds {
+    every id: EntryId { @forest.has(id) == ((old @forest).has(id) or id == added) }
+  }
+
+  claim every source: TrashMap<K, V> {
+    if (old self).is_part_of(source) and source.has_row_in(top, row) {
+      if (old @forest).has(EntryId { number: row.1 }) and not (old @forest).has(added) {
+        succeeds and @is_part_of(source)
+      }
+    }
+  }
+
+  (id, place, value) = @read_entry(row)
+  if @forest.top_of(place.parent) != top { fail :broken_rule(:parent_missing(id)) }
+  if @forest.child(place.parent, place.key) is not none { fail :broken_rule(:key_repeated(id)) }
+  @forest.put(id, place)
+  proof @forest.count_move(old @forest, [id], none, top)
+  @values[id] = value
 }
 
 fn Loader.add_parcel(edit self, row: ParcelRow) fails BadSave {
   claim if succeeds { @forest.tree_size(root) == (old @forest).tree_size(root) }
   claim if succeeds and parcels_match(old @forest, old @trash) { parcels_match(@forest, @trash) }
+  claim if succeeds {
+    every id: ParcelId {
+      @trash.parcels.has(id) == ((old @trash.parcels).has(id) or id.number == row.0)
+    }
+  }
+
+  claim every source: TrashMap<K, V> {
+    if (old self).has_whole_trees_of(source) and source.has_parcel_row(row) {
+      if not (old @trash.parcels).has(ParcelId { number: row.0 }) {
+        succeeds and @has_whole_trees_of(source)
+      }
+    }
+  }
+
+  spec before = self
+  top = @start_parcel(row)
+  prove every source: TrashMap<K, V> {
+    if before.has_whole_trees_of(source) and source.has_parcel_row(row) {
+      @is_ready_for(source, top, row.4)
+    }
+  }
+
+  @add_under(top, row.4)
+}
+
+// Adds a parcel with just its top entry, and returns that.
+fn Loader.start_parcel(edit self, row: ParcelRow) -> EntryId fails BadSave {
+  spec added = ParcelId { number: row.0 }
+
+  claim if succeeds { @has_started(old self, added, result, row.4.size + 1) }
+  claim every source: TrashMap<K, V> {
+    if (old self).has_whole_trees_of(source) and source.has_parcel_row(row) {
+      (old @trash.parcels).has(added) or (succeeds and @is_part_of(source))
+    }
+  }
 
   (number, micros, weight, top_row, rows) = row
   id = ParcelId { number }
@@ -92,16 +201,38 @@ fn Loader.add_parcel(edit self, row: ParcelRow) fails BadSave {
     fail :broken_rule(:old_parent_not_issued(id))
   }
 
+  parcel = Parcel { id, top, origin, removed_at, size, weight }
+  prove every source: TrashMap<K, V> {
+    if reads_back<K, V>() and source.has_parcel_row(row) {
+      identical(source.parcel(id), some(parcel))
+    }
+  }
+
   @forest.plant(top)
   proof @forest.count_move(old @forest, [top], none, top)
   proof @forest.tree_size_is_count(top, [top])
   @values[top] = value
-  @trash.put(Parcel { id, top, origin, removed_at, size, weight })
-  @add_under(top, rows)
+  @trash.put(parcel)
+  top
 }
 
 // Reads an entry, and checks that it can have its id.
 fn Loader.read_entry(self, row: EntryRow) -> (EntryId, Place<K>, V) fails BadSave {
+  claim if succeeds { result.0.number == row.0 and result.1.parent.number == row.1 }
+  claim if succeeds {
+    0 < row.0 < @forest.next_number and not @forest.has(result.0)
+  }
+
+  claim every key: K {
+    every value: V {
+      if reads_back<K, V>() and encoding(key) == row.2 and encoding(value) == row.3 {
+        if 0 < row.0 < @forest.next_number and not @forest.has(EntryId { number: row.0 }) {
+          succeeds and result.1.key == key and identical(result.2, value)
+        }
+      }
+    }
+  }
+
   (number, parent, key_bytes, value_bytes) = row
   id = EntryId { number }
   if not (1 <= number < @forest.next_number) { fail :broken_rule(:entry_not_issued(id)) }

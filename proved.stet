@@ -192,6 +192,10 @@ pub fn ids_are_never_reused(
     not (old notes).holds(result.0) and (old notes).parcel(result.1) is none
   }
 
+  claim if succeeds {
+    not (old notes).is_retired_entry(result.0) and not (old notes).is_retired_parcel(result.1)
+  }
+
   for change in changes {
     invariant notes.keeps_ids_retired(old notes)
 
@@ -253,5 +257,30 @@ fn byte_count(note: Text) -> Size { note.size }
 // A stored function is only covered by the proofs if something here stores it.
 pub fn new_notes() -> Notes { Notes.new(byte_count) }
 
-// Saving and loading are only proved for the types that something here calls them with.
-pub fn reload(notes: Notes) -> Notes { Notes.load(notes.save(), byte_count) }
+// Whatever has been done to a map, its save loads, and gives the same entries and parcels.
+pub fn reload(notes: Notes) -> Notes {
+  claim (notes.save() succeeds) == succeeds
+  claim if succeeds { result.is_same_as(notes) }
+
+  Notes.load(notes.save(), byte_count)
+}
+
+// An id that was given out before a save isn't given out after its load, even if it's long gone.
+pub fn ids_stay_used_after_reload(
+  notes: Notes,
+  changes: [Change],
+  parent: EntryId,
+  key: Text,
+  now: Moment,
+) -> (EntryId, ParcelId) {
+  claim if succeeds {
+    not notes.holds(result.0) and not notes.is_retired_entry(result.0)
+  }
+
+  claim if succeeds {
+    notes.parcel(result.1) is none and not notes.is_retired_parcel(result.1)
+  }
+
+  var loaded = reload(notes)
+  ids_are_never_reused(edit loaded, changes, parent, key, now)
+}

@@ -25,10 +25,15 @@ pub CannotSave is Shown {
 // Returns the whole map as bytes, with its trash, but without its weighing function.
 pub fn TrashMap.save<K: Key + Copy + Owned + Savable, V: Owned + Savable>(self) -> List<u8>
     fails CannotSave {
+  claim if succeeds { @is_saved_as(result) }
+  claim (fails :out_of_ids) == not @has_ids_to_spare()
+
   if max(@forest.next_number, @trash.next_number) > max_next_id { fail :out_of_ids }
   live = @rows_under(root)
   parcels = @trash.parcels.values().map(parcel => @parcel_row(parcel))
-  form.write((@forest.next_number, @trash.next_number, live, parcels))
+  body = (@forest.next_number, @trash.next_number, live, parcels)
+  prove @is_written_as(body)
+  form.write(body)
 }
 
 fn TrashMap.parcel_row<K: Key + Copy + Owned + Savable, V: Owned + Savable>(
@@ -36,6 +41,8 @@ fn TrashMap.parcel_row<K: Key + Copy + Owned + Savable, V: Owned + Savable>(
   parcel: Parcel<K>,
 ) -> ParcelRow fails CannotSave {
   proved require @parcel(parcel.id) == parcel
+  claim if succeeds { result.0 == parcel.id.number and @has_parcel_row(result) }
+  claim succeeds or fails :too_deep(_)
 
   top = @entry_row(parcel.top, parcel.origin)
   (parcel.id.number, parcel.removed_at.micros(), parcel.weight, top, @rows_under(parcel.top))
@@ -48,8 +55,10 @@ fn TrashMap.rows_under<K: Key + Copy + Owned + Savable, V: Owned + Savable>(
   top: EntryId,
 ) -> List<EntryRow> fails CannotSave {
   proved require @forest.top_of(top) == top
+  claim if succeeds { @has_rows_under(top, result) }
+  claim succeeds or fails :too_deep(_)
 
-  @forest.branch(top)[1..].map(id => {
+  @forest.under(top).map(id => {
     @entry_row(id, @forest.place_of(id) else panic("only the top of a tree has no place"))
   })
 }
@@ -60,13 +69,17 @@ fn TrashMap.entry_row<K: Key + Copy + Owned + Savable, V: Owned + Savable>(
   place: Place<K>,
 ) -> EntryRow fails CannotSave {
   proved require @values.has(id)
+  claim if succeeds { result.0 == id.number and @has_entry_row(result, place) }
+  claim succeeds or fails :too_deep(_)
 
-  (id.number, place.parent.number, encoded(place.key, id), encoded(@values[id], id))
+  key = encoding(place.key) else fail :too_deep(id)
+  value = encoding(@values[id]) else fail :too_deep(id)
+  (id.number, place.parent.number, key, value)
 }
 
-// `bytes.encode` wouldn't take a type that contains itself.
-fn encoded<T: Owned + Savable>(part: T, id: EntryId) -> List<u8> fails CannotSave {
+// Returns none if it nests too deeply. `bytes.encode` wouldn't take a type that contains itself.
+fn encoding<T: Owned + Savable>(part: T) -> List<u8>? {
   var out = List<u8>()
-  bytes.encode_deep_to(part, edit out) catch _ { fail :too_deep(id) }
+  bytes.encode_deep_to(part, edit out) catch _ { return none }
   out
 }

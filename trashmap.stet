@@ -11,10 +11,10 @@ import bytes
 import ./bad_save
 import ./bin { Bin, is_older, max_entry_weight }
 import ./forest { Forest, has_no_repeats, same_ids_are_permutation }
-import ./form { EntryRow, ParcelRow }
+import ./form { Body, EntryRow, ParcelRow }
 import ./ids
 
-part agreement, loading, saving
+part agreement, loading, round_trip, saving
 
 pub type EntryId = ids.EntryId
 pub type ParcelId = ids.ParcelId
