@@ -406,7 +406,6 @@ pub proof fn Forest.tree_size_is_count(self, top: EntryId, ids: [EntryId]) {
   claim @tree_size(top) == ids.size
 
   same_ids_are_permutation(ids, @tree(top))
-  permutation_size(ids, @tree(top))
 }
 
 pub proof fn Forest.count_move(
