@@ -195,6 +195,12 @@ fn Loader.start_parcel(edit self, row: ParcelRow) -> EntryId fails BadSave {
     fail :broken_rule(:weight_out_of_range(id))
   }
 
+  prove every source: TrashMap<K, V> {
+    if @is_part_of(source) and source.parcel(id) is some(saved) { not @forest.has(saved.top) }
+  } by {
+    @top_comes_with_parcel(source, id)
+  }
+
   // The old parent may have been purged, so it needn't be in the save.
   (top, origin, value) = @read_entry(top_row)
   if not (0 <= origin.parent.number < @forest.next_number) {
@@ -205,6 +211,9 @@ fn Loader.start_parcel(edit self, row: ParcelRow) -> EntryId fails BadSave {
   prove every source: TrashMap<K, V> {
     if reads_back<K, V>() and source.has_parcel_row(row) {
       identical(source.parcel(id), some(parcel))
+        and source.forest.top_of(top) == top
+        and source.forest.place_of(top) is none
+        and identical(source.values.get(top), some(value))
     }
   }
 

@@ -184,3 +184,8 @@ proof fn Loader.has_all_with_every_parcel(self, source: TrashMap<K, V>) {
 
   permutation_of_equal_maps(@trash.parcels, source.trash.parcels)
 }
+
+proof fn Loader.top_comes_with_parcel(self, source: TrashMap<K, V>, id: ParcelId) {
+  require @is_part_of(source) and source.trash.parcels.has(id)
+  claim if @forest.has(source.trash.parcels[id].top) { @trash.parcels.has(id) }
+}
