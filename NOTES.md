@@ -1,13 +1,11 @@
 # Notes
 
 ## Open questions about the spec
-1. **What if a save says that its ids have nearly run out?** Ids are Ints, so such a map can't both
-   go on working and always save. For now a save is refused if its next entry's or parcel's id is
-   over 2^62, which leaves every loaded map room for about as many again. A map that has gone past
-   that still works, but `save` fails, so it can't replace a good file with one that won't load. No
-   map gets there by itself: only one whose save was written by hand, with an id near the limit.
-2. **What about a key or value that nests over 256 levels deep within itself?** Stet's readers stop
-   there. For now `save` fails, and names the entry. The nesting of entries has no limit.
+1. **What if a parcel's key is taken inside a parcel that would come back with it?** Say that I
+   remove "trip/budget", add a new "budget", remove "trip", and ask `restore_with_parents` for the
+   old "budget". The new one is in the trash, where it blocks no key (rule 1), but "trip" has to come
+   back whole, and then it would (rule 4). For now the call is refused and changes nothing. Its
+   `:key_taken` names the new "budget", which is the only case in which that entry isn't live.
 
 ## Rules that must always hold
 1. What I've removed never shows up in a lookup, and never stops me from using its key.
@@ -26,15 +24,21 @@
     been in the trash.
 11. A purge never costs time in proportion to the parcels that it leaves, so I can purge after every
     removal.
-12. Saving changes nothing, and whatever I've done to a map, its save loads. With the same weighing
-    function, the loaded map answers every series of calls as the saved one would have, apart from
-    orders that were never promised.
+12. Saving changes nothing, and whatever I've done to a map, its save loads. It only fails, with its
+    reason, at two limits: ids that have passed 2^62, and a key or value that nests too deeply to be
+    read back. With the same weighing function, the loaded map answers every series of calls as the
+    saved one would have, apart from orders that were never promised.
 13. Whatever bytes I load, I get either a refusal with a true reason, or a map that keeps all of
     these rules. Loading never panics, hangs, drops a part or repairs anything by a guess.
 14. An id that was given out before a save is never given out again after its load, even if its
     entry or parcel is long gone.
 15. Loading weighs nothing, and old parcels keep their weights and their exact times.
 16. Saving and loading take time about in proportion to the map's size, at any depth of nesting.
+17. When a restore with parents succeeds, my parcel's top entry is live, under the parent and key
+    that it was removed from. Each other parcel that it restores is back whole, in its own place too.
+18. It restores no parcel but mine and those that have to come back for its parent to be live. If
+    any of them can't come back, none does.
+19. It takes about as long as restoring those parcels one by one, however many there are.
 
 ## Other rules
 - A parcel's age counts from the time that was passed to `remove`, even if the clock was set back.
@@ -50,10 +54,13 @@
 - Purging a parent's parcel leaves its children's earlier parcels in the trash. They can then only
   be restored somewhere else.
 - A parcel follows its parent: if that was restored under another key or parent, so is the parcel.
+- If several things are in the way of a restore with parents, it's refused for the outermost, which
+  restoring the parcels one by one would meet first.
 - `remove` returns none for the root or an entry that isn't live, and `purge` does for a parcel that
   isn't in the trash.
 - `:rename_by` gives up, and the restore is refused, after one more try than the parent has
   children. That only happens if the function repeats itself.
+- A map whose ids have passed 2^62 still works, though it can't be saved.
 - A save with bytes after its end isn't a whole save.
 - A save is refused if a parcel weighs more than its entries could have, or if its old parent is in
   that parcel or an earlier one. Only a live entry can be removed, so no map gets that way.
