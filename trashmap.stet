@@ -14,7 +14,7 @@ import ./forest { Forest, has_no_repeats, same_ids_are_permutation }
 import ./form { Body, EntryRow, ParcelRow }
 import ./ids
 
-part agreement, loading, round_trip, saving
+part agreement, loading, parents, round_trip, saving
 
 pub type EntryId = ids.EntryId
 pub type ParcelId = ids.ParcelId
@@ -37,7 +37,7 @@ pub type Refusal =
   | no_such_parcel             // It has been restored or purged, or it never existed.
   | no_such_parent             // It has been purged, or it never existed.
   | parent_in_trash(ParcelId)  // Restoring that parcel would bring the parent back.
-  | key_taken(EntryId)         // That live entry has the key.
+  | key_taken(EntryId)         // That entry has the key. It's live, or the call would restore it.
 
 pub Refusal is Shown {
   fn text(self) -> Text {
@@ -87,7 +87,9 @@ pub type TrashMap<K: Key + Copy + Owned, V: Owned> {
     }
   }
   // Those that change `size` each claim by how much.
-  claim every pub method except [get, insert, remove, restore, restore_to] { @size == old @size }
+  claim every pub method except [get, insert, remove, restore, restore_to, restore_with_parents] {
+    @size == old @size
+  }
   // Only a purge destroys a value.
   claim every pub method except [get, purge, purge_older_than, purge_to_weight] {
     every id: EntryId {

@@ -51,6 +51,10 @@ fn main() {
   blobs.restore_to(first, newcomer, name)
   check(blobs.find(root, versioned(name, 1)) == outer and blobs.size == 3)
 
+  nested = blobs.remove(inner, now) else panic("inner is back")
+  blobs.remove(newcomer, now)
+  check(blobs.restore_with_parents(nested) == [newcomer, inner])
+
   check(blobs.purge(blobs.remove(inner, now) else panic("inner is back")) is not none)
   blobs.remove(outer, now - 2h)
   blobs.remove(newcomer, now)
