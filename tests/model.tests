@@ -82,6 +82,20 @@ fn Model.restore(edit self, id: Int, new_parent: Int?, clash: Clash) -> Outcome 
   :done([top.id])
 }
 
+// This is the loop that callers used to write, but a refusal undoes it.
+fn Model.restore_with_parents(edit self, id: Int) -> Outcome {
+  first_try = @restore(id, none, :refuse)
+  :refused(:parent_in_trash(holder)) = first_try else return first_try
+
+  var trial = copy self
+  above = trial.restore_with_parents(holder.number)
+  :done(parents) = above else return above
+  second_try = trial.restore(id, none, :refuse)
+  :done(own) = second_try else return second_try
+  self = trial
+  :done(parents + own)
+}
+
 fn Model.purge(edit self, ids: [Int]) -> Outcome {
   purged = @trash.filter(bundle => ids.has(bundle.id))
   @trash.retain(bundle => not ids.has(bundle.id))
@@ -110,6 +124,7 @@ type Step =
   | set_value(u8, Small)
   | remove(u8, Small)
   | restore(u8, u8?, Clash)
+  | restore_with_parents(u8)
   | purge(u8)
   | purge_older_than(Small, Small)
   | purge_to_weight(u8)
@@ -166,6 +181,8 @@ fn step_files(edit files: Files, model: Model, step: Step) -> Outcome {
 
       :done([files.restore(parcel(model.pick_parcel(pick)), if_gone, if_taken).number])
     }
+    :restore_with_parents(pick) =>
+      :done(files.restore_with_parents(parcel(model.pick_parcel(pick))).map(top => top.number))
     :purge(pick) =>
       outcome_of([files.purge(parcel(model.pick_parcel(pick))) else return :purged([])])
     :purge_older_than(days, today) => outcome_of(files.purge_older_than(24h * days, moment(today)))
@@ -191,6 +208,7 @@ fn step_model(edit model: Model, step: Step) -> Outcome {
       new_parent.map(other => model.pick_entry(other)),
       clash,
     )
+    :restore_with_parents(pick) => model.restore_with_parents(model.pick_parcel(pick))
     :purge(pick) => model.purge([model.pick_parcel(pick)])
     :purge_older_than(days, today) =>
       model.purge(model.trash.filter(bundle => bundle.day + days < today).map(bundle => bundle.id))
@@ -295,4 +313,27 @@ test "the package agrees with the model if it's reloaded after every step" {
   } else {
     :reload
   }))
+}
+
+// Long chains of parcels are rare in those histories. These grow a deep tree, remove it mostly from
+// the leaves up, and then ask for parcels back, with other steps in between.
+test "the package agrees with the model when parcels' parents are in the trash" {
+  var rng = random.new(each(45..105)), model = Model {}, steps = List<Step>()
+  for at in 0..60 {
+    newest = u8(4 * max(model.live.size - 1 - rng.below(2), 0))
+    step: Step = if rng.below(5) == 0 {
+      draw_step(edit rng)
+    } else if at < 20 or (at < 50 and rng.below(4) == 0) {
+      :insert(newest, Name.all[rng.below(3)], 1)
+    } else if at < 50 {
+      :remove(newest, rng.below(6))
+    } else {
+      :restore_with_parents(u8(rng.below(256)))
+    }
+
+    _ = step_model(edit model, step)
+    steps.push(step)
+  }
+
+  expect_agreement(steps)
 }
