@@ -1,5 +1,5 @@
 // Runs maps of a million entries, in the shapes that would show up recursion or quadratic work.
-import trashmap { EntryId, TrashMap, root }
+import trashmap { EntryId, ParcelId, TrashMap, root }
 
 const count = 1_000_000
 
@@ -103,6 +103,25 @@ fn crowded() {
   check(map.find(root, count) == top, "the renaming")
 }
 
+// A chain is removed one entry at a time from the deepest up, and then asked for in one call.
+fn with_parents(length: Size) {
+  var map = Numbers.new(), chain = List<EntryId>()
+  for number in 0..length {
+    chain.push(map.insert(chain.last() else root, number, number))
+  }
+
+  for id in reverse chain { map.remove(id, second(0)) }
+  first = ParcelId { number: 1 }
+
+  newcomer = map.insert(root, 0, 0)
+  refused = map.restore_with_parents(first) catch :key_taken(_) { [] }
+  check(refused.is_empty() and map.size == 1 and map.trash_weight() == length, "the refusal")
+  map.purge(map.remove(newcomer, second(0)) else fail Wrong { what: "the removal" })
+
+  check(map.restore_with_parents(first) == chain, "the restore with parents")
+  check(chain.all(id => map.has(id)) and map.parcels().is_empty(), "the restored chain")
+}
+
 fn timed<E>(name: Str, run: fn() fails E) fails E {
   start = Clock.monotonic()
   run()
@@ -156,6 +175,8 @@ fn main() {
   timed("a million purges", () => purge_each_time(count))
   timed("too heavy", () => too_heavy())
   timed("crowded", () => crowded())
+  timed("200,000 parents", () => with_parents(200_000))
+  timed("a million parents", () => with_parents(count))
   reload_chain()
   reload_siblings()
   reload_parcels()
