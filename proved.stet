@@ -17,6 +17,7 @@ pub type Change =
   | restore(ParcelId, IfParentGone, IfKeyTaken<Text>)
   | restore_numbered(ParcelId)
   | restore_to(ParcelId, EntryId, Text)
+  | restore_with_parents(ParcelId)
   | purge(ParcelId)
   | purge_older_than(Duration, Moment)
   | purge_to_weight(Size)
@@ -26,7 +27,9 @@ fn apply(edit notes: Notes, change: Change) {
   claim every id: ParcelId {
     if (old notes).parcel(id) is not none {
       if notes.parcel(id) is none {
-        is_aimed_at(change, id) or is_bulk_purge(change)
+        is_aimed_at(change, id)
+          or is_bulk_purge(change)
+          or (change is :restore_with_parents(asked) and (old notes).parcels_needed(asked).has(id))
       } else {
         keeps_whole_parcel(notes, old notes, id)
       }
@@ -40,6 +43,7 @@ fn apply(edit notes: Notes, change: Change) {
     :restore(id, if_gone, if_taken) => _ = notes.restore(id, if_gone, if_taken) catch _ { return }
     :restore_numbered(id) => _ = notes.restore(id, :refuse, :rename_by(numbered)) catch _ { return }
     :restore_to(id, parent, key) => _ = notes.restore_to(id, parent, key) catch _ { return }
+    :restore_with_parents(id) => _ = notes.restore_with_parents(id) catch _ { return }
     :purge(id) => _ = notes.purge(id)
     :purge_older_than(age, now) => _ = notes.purge_older_than(age, now)
     :purge_to_weight(limit) => _ = notes.purge_to_weight(limit)
@@ -50,10 +54,10 @@ fn apply(edit notes: Notes, change: Change) {
 fn apply_sparing(edit notes: Notes, change: Change, spared: ParcelId) {
   claim if (old notes).parcel(spared) is not none { keeps_whole_parcel(notes, old notes, spared) }
 
-  if is_bulk_purge(change) {
-    var purged = copy notes
-    apply(edit purged, change)
-    if purged.parcel(spared) is not none { notes = purged }
+  if is_bulk_purge(change) or change is :restore_with_parents(_) {
+    var changed = copy notes
+    apply(edit changed, change)
+    if changed.parcel(spared) is not none { notes = changed }
   } else if not is_aimed_at(change, spared) {
     apply(edit notes, change)
   }
