@@ -54,13 +54,10 @@
 - Purging a parent's parcel leaves its children's earlier parcels in the trash. They can then only
   be restored somewhere else.
 - A parcel follows its parent: if that was restored under another key or parent, so is the parcel.
-- If several things are in the way of a restore with parents, it's refused for the outermost, which
-  restoring the parcels one by one would meet first.
 - `remove` returns none for the root or an entry that isn't live, and `purge` does for a parcel that
   isn't in the trash.
 - `:rename_by` gives up, and the restore is refused, after one more try than the parent has
   children. That only happens if the function repeats itself.
-- A map whose ids have passed 2^62 still works, though it can't be saved.
 - A save with bytes after its end isn't a whole save.
 - A save is refused if a parcel weighs more than its entries could have, or if its old parent is in
   that parcel or an earlier one. Only a live entry can be removed, so no map gets that way.

@@ -44,6 +44,7 @@ An entry has an `EntryId`, which it keeps through the trash and back, and which 
 | `contents(parcel)`, `parcel_of(entry)`, `trash_weight()` | What's in a parcel, which parcel an entry is in, and what they all weigh. |
 | `restore(parcel, if_parent_gone, if_key_taken)` | Puts a parcel back. See below. |
 | `restore_to(parcel, parent, key)` | Restores it to a place of your choice. |
+| `restore_with_parents(parcel)` | Puts a parcel back where it was, after any parcels that its parents are in. See below. |
 | `purge(parcel)` | Takes one parcel out for good. Each purge hands back the values that it took, oldest parcel first. |
 | `purge_older_than(age, now)` | Purges the parcels that were removed more than `age` ago. |
 | `purge_to_weight(limit)` | Purges each parcel that weighs more than `limit` by itself, and then the oldest of the others until the rest weigh at most `limit`. That's a `Size`, so it panics below 0 or above 2^56. |
@@ -57,9 +58,13 @@ An entry has an `EntryId`, which it keeps through the trash and back, and which 
 
 `:rename_by` calls a named function with the key and 1, 2, 3 and so on, until it gives a free key. `numbered` does that for Text. If your choice doesn't lead to a free place either, the restore is refused.
 
+`restore_with_parents` is for a file whose folder was deleted after it. If the parcel's parent is in the trash, it restores the parcel that holds that parent first, and so on up. Each comes back whole, to the parent and key that it was removed from, and other parcels stay in the trash, even those from the same folders. It returns the top entry of each parcel that it restored, outermost first, so yours is last. It has no options, so use `restore` to rename or relocate.
+
+It restores all of those parcels or none. It's refused if yours isn't in the trash, a parent has been purged or a key is taken, and names the outermost thing in the way. A key also counts as taken by an entry that would come back with the parent, as when a file was replaced before its folder was deleted. Then the `holder` in `:key_taken` is still in the trash, and `parcel_of(holder)` says where. To keep both files, restore that parcel with its parents, and then yours under another key.
+
 A refused call changes nothing, and fails with a `Refusal`: `:key_taken(holder)`, `:parent_in_trash(parcel)`, `:no_such_parent` or `:no_such_parcel`. A refused `insert` doesn't hand its value back, so ask `obstacle` first if that can't be copied.
 
-`insert`, `get` and `find` take constant time on average. A removal, a restore or a purge takes time in proportion to the parcel's size, plus the logarithm of the number of parcels, so you can purge after every removal. `:rename_by` adds a try for each key that's taken, so restoring n parcels with one key takes about n²/2 tries. Nesting can be any depth.
+`insert`, `get` and `find` take constant time on average. A removal, a restore or a purge takes time in proportion to the parcel's size, plus the logarithm of the number of parcels, so you can purge after every removal. `restore_with_parents` takes about as long as restoring its parcels one by one. `:rename_by` adds a try for each key that's taken, so restoring n parcels with one key takes about n²/2 tries. Nesting can be any depth.
 
 ## Saving and loading
 | Call | What it does |
@@ -121,7 +126,7 @@ A bad save is refused whole. `load` then fails with a `BadSave`, which you can m
 Saving and loading take time about in proportion to the map's size, at any depth. They have these limits:
 - **Some damage goes unnoticed.** A save has no checksum, so if a changed byte leaves a sound map, such as one with another letter in a value, that map is loaded. Nor does it name its types, so a number can be read as another kind of number.
 - **A loaded map knows nothing of what happened after its save.** So it can give out again an id that was given after that. If you keep ids elsewhere, save the map before you store them.
-- **`save` fails rather than give bytes that wouldn't load.** Its `CannotSave` is `:too_deep(entry)` if that entry's key or value is of a type that contains itself, and nests more than Stet's 256 levels. It's `:out_of_ids` if the next id is over 2^62, which takes a map that was loaded from a save written by hand.
+- **`save` fails rather than give bytes that wouldn't load.** Its `CannotSave` is `:too_deep(entry)` if that entry's key or value is of a type that contains itself, and nests more than Stet's 256 levels. It's `:out_of_ids` if the next id is over 2^62, which takes a map that was loaded from a save written by hand. In either case the map still works.
 - **Your types have to read back as they were written.** One with a `skip`, or a `StandIn` that loses something or panics, does the same here.
 
 ### The form
@@ -176,7 +181,7 @@ A save in that form loads if it keeps these rules. Parcels can be in any order.
 
 ## What's proved
 **Lookups**
-- No lookup shows a trashed entry, and an insert or a restore is only refused for its key if a live entry has that key.
+- No lookup shows a trashed entry, and an insert or a restore is only refused for its key if a live entry has that key. For `restore_with_parents`, see below.
 - `find`, `find_path` and `children` find just the live entries that have that key, path or parent, and `children` lists each once.
 - `path_of` gives the keys that lead to a live entry, so `find_path` finds it again by them.
 - `parcels` lists each parcel once, oldest first.
@@ -188,11 +193,17 @@ A save in that form loads if it keeps these rules. Parcels can be in any order.
 - They're weighed before anything is changed, so a panic in your function can't leave half a removal.
 
 **Restoring**
-- A restore brings back exactly one parcel's entries, with their values and nesting. Earlier deletions stay in the trash.
+- An ordinary restore brings back exactly one parcel's entries, with their values and nesting. Earlier deletions stay in the trash.
 - A parcel goes back where it was whenever that place is free. Otherwise it goes to the parent and key that your options ask for, and it's refused just when that place isn't free.
 - `:rename_by` takes the first free key that its function gives, and only gives up if the function repeats itself. `numbered` never does.
 - A refused insert or restore changes nothing, and its `Refusal` gives the true reason.
 - A removed entry can be restored to any free place, after any changes that don't restore or purge its own parcel. Those include purges by age and by weight, and values that are changed in place. It comes back with the same entries, values and nesting.
+
+**Restoring with parents**
+- When it succeeds, your parcel's top entry is live, under the parent and key that it was removed from.
+- It restores just your parcel, the one that its parent is in, and so on up. Each comes back whole, to its own parent and key, and it returns their top entries, outermost first. Other entries and parcels stay as they were.
+- No other parcel comes back unless it has to: your parcel's parent ends up at or under the top entry of each one.
+- It's refused just when your parcel isn't in the trash, or one of those parcels' parents no longer exists, or already has a child with that parcel's key. Then it changes nothing, and gives the true reason for the outermost such parcel.
 
 **Purging**
 - A purge takes whole parcels, and leaves the rest as they were. By age, it takes exactly those that are too old.
@@ -222,6 +233,6 @@ That a loaded map answers every series of calls as the saved one would have is t
 
 Examples test how `numbered` spells a key, the defaults (an entry weighs 1, and a restore refuses) and the words of a `Refusal` and a `BadSave`. The package is also compared with a plain model over random histories.
 
-No costs are proved. test/large.stet runs a million entries: deep, wide, in separate parcels, with a purge after each removal, too heavy to stay, and in the way of a `:rename_by`. It also reloads a million entries in a chain, under one parent, in separate parcels and in one parcel.
+No costs are proved. test/large.stet runs a million entries: deep, wide, in separate parcels, with a purge after each removal, too heavy to stay, in the way of a `:rename_by`, and in a chain of parcels that one call restores. It also reloads a million entries in a chain, under one parent, in separate parcels and in one parcel.
 
 Two scripts in test/ add the package to a new program and release it: the two examples above, and one that calls every method under `must only panic explicitly` and `must terminate`. A program can't use it under `must not panic`, because of the package's checks at run time.
