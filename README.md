@@ -203,7 +203,8 @@ A save in that form loads if it keeps these rules. Parcels can be in any order.
 - When it succeeds, your parcel's top entry is live, under the parent and key that it was removed from.
 - It restores just your parcel, the one that its parent is in, and so on up. Each comes back whole, to its own parent and key, and it returns their top entries, outermost first. Other entries and parcels stay as they were.
 - No other parcel comes back unless it has to: your parcel's parent ends up at or under the top entry of each one.
-- It's refused just when your parcel isn't in the trash, or one of those parcels' parents no longer exists, or already has a child with that parcel's key. Then it changes nothing, and gives the true reason for the outermost such parcel.
+- It's refused just when your parcel isn't in the trash, or one of those parcels can't go back: its parent no longer exists, or has another child with its key. That child counts even if it's in the trash with the parent.
+- A refusal changes nothing, and gives the true reason for the outermost parcel that can't go back.
 
 **Purging**
 - A purge takes whole parcels, and leaves the rest as they were. By age, it takes exactly those that are too old.
@@ -212,24 +213,25 @@ A save in that form loads if it keeps these rules. Parcels can be in any order.
 - A purge hands back each parcel that it took, oldest first, with each of its values once.
 
 **Saving and loading**
-- Whatever you've done to a map, `load` accepts the bytes that `save` gives for it. The loaded map has the same entries, with their ids, places and values, the same parcels, the same size and trash weight, and the same next ids. It has the weighing function that you gave to `load`.
+- Whatever you've done to a map, `load` accepts the bytes that `save` gives for it, if your keys and values read back as they were written (see below). The loaded map has the same entries, with their ids, places and values, the same parcels, the same size and trash weight, and the same next ids. It has the weighing function that you gave to `load`.
 - An id that was given out before a save isn't given out after its load, whatever changes follow, even if its entry or parcel is long gone.
-- Whatever bytes it came from, a loaded map is one that all the other proofs hold for. Like any map, its size and its parcels' sizes are true counts of their entries, and no two parcels hold each other's old parents.
+- Whatever bytes a map was loaded from, all the other proofs hold for it. Its size and its parcels' sizes are true counts of their entries, and no two parcels are each waiting for the other to bring back a parent.
 
 **Every call**
 - Only a removal disturbs a live entry, and only a purge destroys a value, unless you change it yourself through `get`.
-- No entry's or parcel's id is given out twice. So once a parcel's parent has been purged, no later entry is taken for that parent.
+- A map never gives out an entry's or a parcel's id twice, though one that's loaded from an older save can repeat ids from after that save. Once a parcel's parent has been purged, no later entry is taken for that parent.
 - `size` starts at 0. An insert adds 1, a removal takes off its parcel's size, a restore adds that back, and nothing else changes it.
 - Every call ends.
 
 ### Where the proofs stop
-- They're checked for maps from Int to Size and, apart from some lookups, from Text to Text. Those about a series of calls are in proved.stet, and are for Text.
-- Those about saving rest on Stet's own claims for its binary format.
+- They're checked for maps from Text to Text and from Int to Size. `path_of` and `contents` are only checked with Int keys. `children`, and the rules about a series of calls (in proved.stet), are only checked with Text keys.
+- Those about saving rest on Stet's own claims for its binary format, so they only cover types that it promises to read back, such as text and numbers. For others, it isn't proved that a save will load. A `json.Tree` is one: if it nests over 100 levels, `save` succeeds and `load` then refuses the whole map. That's a bug, which REVIEWS.md describes.
+- It's only tested that `save` doesn't fail with `:too_deep` for a map that it could have saved.
 - They use the weighing and renaming functions that are in this project, and suppose that those return. To have a rule proved for your own types and functions, claim it on a function of yours that calls the package.
 - They're about calls that return. A few assumptions about the package's own counts and indexes are checked at run time, and would panic if they were wrong.
 
 ## What's only tested
-That a loaded map answers every series of calls as the saved one would have is tested, by reloading in the model's histories. So is that a second save has the same bytes, that loading weighs nothing, that the form is as described above, and that `save` only fails with `:too_deep` when it has to. Each reason for refusing a save is tested by examples, and one save is cut at every byte, and has every byte changed to every other.
+That a loaded map answers every series of calls as the saved one would have is tested, by reloading in the model's histories. So is that a second save has the same bytes, that loading weighs nothing, and that the form is as described above. Each reason for refusing a save is tested by examples, and one save is cut at every byte, and has every byte changed to every other.
 
 Examples test how `numbered` spells a key, the defaults (an entry weighs 1, and a restore refuses) and the words of a `Refusal` and a `BadSave`. The package is also compared with a plain model over random histories.
 
