@@ -41,3 +41,46 @@ README.md or NOTES.md names each of these, so they aren't counted as bugs. Each 
 - **Bad saves:** 1.5 million with one to three bytes changed, added or dropped. None panicked. Each of the 84,180 that loaded could be saved again and have all of its parcels restored. Lists that nest five million deep or claim a huge length were refused, and widely spaced ids loaded about as fast as close ones.
 - **Times,** with Text keys, at 100,000 and 800,000 entries: a random tree that's removed from the leaves up with tied times, reloaded and restored with parents; purges that take nothing; an emptied folder; and a 50 MB value that's removed and restored. They grew about in proportion.
 - **A new program** with its own key and value types, and two claims of its own about the package, was proved and released. That took two minutes.
+
+## 2027-01-07, a second look, at 3735ac6
+One bug was found. It ends as the one above does, but it takes no nesting. The code hasn't changed since that review.
+
+### Bug: a save with a long number in a `json.AsText` succeeds, and then the whole map won't load
+**Input.** A value that's a `json.AsText` of a record with a `big.Nat` or a `big.Integer` of more than 5,000 digits. It can be live or in the trash. Few programs will have one.
+
+```stet
+import big
+import json { Json }
+import trashmap { TrashMap, root }
+
+data Answer is Json { value: big.Nat }
+type Answers = TrashMap<Text, json.AsText<Answer>>
+
+fn main() {
+  var answers = Answers.new()
+  answers.insert(root, "keep", json.AsText(Answer { value: big.Nat.from_u64(1) }))
+  value = big.Nat.from_u64(10).pow(5000)
+  answers.remove(answers.insert(root, "huge", json.AsText(Answer { value })), Moment.epoch())
+  saved = answers.save()
+  _ = Answers.load(saved)
+}
+```
+
+**The right answer.** The save loads. Rule 12 in NOTES.md says that a map's save always does, and this map is at neither of its two limits. At the least, `save` should fail, since README.md says that it "fails rather than give bytes that wouldn't load". The program has no `skip` or `StandIn`. It works with `pow(4999)`, and so does the longer number in a record that's `Bytes`.
+
+**What it did.** `stet check` gives no warning, and `save` returns 5,078 bytes. `load` refuses them with `:wrong_type`, "entry 2's key or value isn't of the map's type", so "keep" can't be had back either.
+
+### For the owner to decide
+These aren't counted as bugs, since README.md or the compiler gives some warning of each. Each was tried, and could hurt a user.
+
+1. **A `skip` in a key's type can cost the whole map.** README.md reads as if only that field is lost. Two siblings whose keys differed only in a skipped field were saved, and `load` refused the save with `:key_repeated`.
+2. **If `load` isn't given `weigh` again, the limit on weight silently stops working.** Old parcels keep their weights, and new entries weigh 1. In a map that was weighed by bytes, `purge_to_weight(1000)` then took a note of 1,000 bytes and kept a video of 5 MB. The README's example calls `load` without it, as its map has none.
+3. **`load` can panic on what `save` wrote, despite rule 13.** It takes a very wide type that contains itself. Records of 512 KB that nest 100 deep ran out of stack, and in Wasm so did ones of 64 KB that nest 127 deep. Records of 16 KB were fine in every build. `stet check` warns of such a type (deep-input).
+
+### What else was tried, and was right
+- **A second implementation,** in Python, with a plain model and a writer of saves that follows "The form" in README.md. They agreed over 3,000 histories, with 520,000 calls and 16,800 loads of its saves, whose rows were shuffled. Those had ids around 2^31, 2^32, 2^53 and 2^62, parcels that weigh around 2^63 and 2^64, the earliest and latest times, many ties, and odd keys.
+- **JavaScript and Wasm builds** of an importer gave the same answers to those calls as the native one, and the same saves, byte for byte.
+- **Library types in saves:** 322,579 `FileName` keys, many of them not UTF-8; dates, times, addresses, UUIDs, money and i128s; a `big.Integer` of 200 KB; and types that contain themselves through a `Deque`, a `SortedMap`, a `Frozen` or a `Box`, at every depth up to 400. Also a save as a value in another map.
+- **An `upgrade` between two releases** ran just once for a value that's an `Item`, an `Item?` or a `List<Item>`. Where it would have been skipped, as inside a variant without `is_saved`, `stet check` refused the change.
+- **Times,** in native, JavaScript and Wasm builds, at 100,000 entries or more: one entry that's removed and restored over and over, one key that's added and purged over and over, a clock that runs backwards, keys of 600 bytes, a chain that's reloaded and restored with parents, and saves of a large map that has been emptied. They grew about in proportion.
+- **The README's program** kept a file that's reached through a link, refused an empty one, and left one that loads after 40 runs at once.
