@@ -13,20 +13,37 @@ pub fn TrashMap.load<K: Key + Copy + Owned + Savable, V: Owned + Savable>(
     if reads_back<K, V>() and source.is_saved_as(saved) { succeeds and result.is_same_as(source) }
   }
 
+  claim succeeds == (read_parts<K, V>(saved) succeeds)
   claim if succeeds { identical(result.weigh, weigh) }
 
-  TrashMap.from_body(form.read(saved), weigh)
+  (loader, size) = read_parts<K, V>(saved)
+  Loader { forest, values, trash } = take loader
+  TrashMap { forest, values, trash, weigh, size }
 }
 
-fn TrashMap.from_body<K: Key + Copy + Owned + Savable, V: Owned + Savable>(
-  body: Body,
-  take weigh: fn(V) -> Size,
-) -> TrashMap<K, V> fails BadSave {
+// Returns the parts of the map that a save describes, and how many of its entries are live. This is
+// all that decides whether a save loads.
+fn read_parts<K: Key + Copy + Owned + Savable, V: Owned + Savable>(
+  saved: [u8],
+) -> (Loader<K, V>, Size) fails BadSave {
+  claim if succeeds { parts_agree(result.0.forest, result.0.trash, result.1) }
   claim every source: TrashMap<K, V> {
-    if reads_back<K, V>() and source.is_written_as(body) { succeeds and result.is_same_as(source) }
+    if reads_back<K, V>() and source.is_saved_as(saved) {
+      succeeds and result.0.has_parts_of(source) and result.1 == source.size
+    }
   }
 
-  claim if succeeds { identical(result.weigh, weigh) }
+  body = form.read(saved)
+  (Loader<K, V>.from_body(body), body.2.size)
+}
+
+fn Loader.from_body(body: Body) -> Loader<K, V> fails BadSave {
+  claim if succeeds { parts_agree(result.forest, result.trash, body.2.size) }
+  claim every source: TrashMap<K, V> {
+    if reads_back<K, V>() and source.is_written_as(body) {
+      succeeds and result.has_parts_of(source) and body.2.size == source.size
+    }
+  }
 
   (next_entry, next_parcel, live, parcels) = body
   if not (1 <= next_entry <= max_next_id) {
@@ -74,9 +91,7 @@ fn TrashMap.from_body<K: Key + Copy + Owned + Savable, V: Owned + Savable>(
   }
 
   loader.check_old_parents()
-
-  Loader { forest, values, trash } = take loader
-  TrashMap { forest, values, trash, weigh, size: live.size }
+  loader
 }
 
 // The parts of a map that have been loaded so far. They're dropped if the save is refused.

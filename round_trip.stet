@@ -18,7 +18,17 @@ pub spec fn TrashMap.has_ids_to_spare(self) -> Bool {
 
 // Whether every key and value reads back as it was written. One with a `skip` wouldn't.
 pub spec fn reads_back<K: Owned + Savable, V: Owned + Savable>() -> Bool {
-  bytes.is_lossless<K>() and bytes.is_lossless<V>()
+  reads_back_exactly<K>() and reads_back_exactly<V>()
+}
+
+// `bytes.is_lossless` would be shorter, but Stet's claims about that are proved type by type, and
+// loading has to be proved for any type.
+spec fn reads_back_exactly<T: Owned + Savable>() -> Bool {
+  opaque
+
+  every part: T {
+    if encoding(part) is some(written) { identical(bytes.try_decode<T>(written), some(part)) }
+  }
 }
 
 // Whether these bytes are a save of this map, which lists each parent before its children.
@@ -158,6 +168,7 @@ spec fn Loader.has_started(
     }
 }
 
+// Whether the loaded entries and parcels are just those of the map that was saved.
 spec fn Loader.is_all_of(self, source: TrashMap<K, V>) -> Bool {
   (every id: ParcelId { identical(@trash.parcels.get(id), source.parcel(id)) })
     and (every id: EntryId { @trash.by_top.get(id) == source.trash.by_top.get(id) })
@@ -166,6 +177,14 @@ spec fn Loader.is_all_of(self, source: TrashMap<K, V>) -> Bool {
         and @forest.place_of(id) == source.forest.place_of(id)
         and identical(@values.get(id), source.values.get(id))
     }
+}
+
+// The same, with the map's total weight and its next ids.
+spec fn Loader.has_parts_of(self, source: TrashMap<K, V>) -> Bool {
+  @is_all_of(source)
+    and @trash.weight == source.trash_weight()
+    and @forest.next_number == source.forest.next_number
+    and @trash.next_number == source.trash.next_number
 }
 
 proof fn Loader.has_all_with_every_parcel(self, source: TrashMap<K, V>) {
