@@ -26,6 +26,11 @@ pub CannotSave is Shown {
 pub fn TrashMap.save<K: Key + Copy + Owned + Savable, V: Owned + Savable>(self) -> List<u8>
     fails CannotSave {
   claim if succeeds { @is_saved_as(result) }
+  claim if succeeds {
+    every weigh: fn(V) -> Size { TrashMap<K, V>.load(result, weigh) succeeds }
+  }
+
+  claim if reads_back<K, V>() { succeeds or fails :too_deep(_) or fails :out_of_ids }
   claim (fails :out_of_ids) == not @has_ids_to_spare()
 
   if max(@forest.next_number, @trash.next_number) > max_next_id { fail :out_of_ids }

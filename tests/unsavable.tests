@@ -110,3 +110,109 @@ test "a chain of records is too deep at 129" {
   too_long = map.insert(root, "too long", thread(129))
   expect map.save() fails :too_deep(id) and id == too_long
 }
+
+// A key that's written in lower case, and can't be read if it's empty.
+data Label { text: Text }
+
+Label is StandIn {
+  fn stand_in(self) -> Text { @text.lower_ascii() }
+  fn from_stand_in(take text: Text) -> Label? {
+    if text.is_empty() { none } else { Label { text } }
+  }
+}
+
+// A Set can't be read if two of its items come back the same.
+type Attachment is Bytes = document(json.Tree) | labels(Set<Label>) | comments(Comment)
+type Attachments = TrashMap<Label, Attachment>
+
+table Spelling | text: Str {
+  lower_a      | "a"
+  upper_a      | "A"
+  lower_b      | "b"
+  upper_b      | "B"
+  empty        | ""
+}
+
+// The first three load, though a label loses its capital.
+type Content =
+  | deepest_document
+  | one_label
+  | short_thread
+  | deep_document
+  | twin_labels
+  | long_thread
+
+fn attachment(content: Content) -> Attachment {
+  twins = [Label { text: "A" }, Label { text: "a" }]
+  match content {
+    :deepest_document => :document(text_in_lists(100))
+    :one_label => :labels(Set.of(twins[..1]))
+    :short_thread => :comments(thread(2))
+    :deep_document => :document(text_in_lists(101))
+    :twin_labels => :labels(Set.of(twins))
+    :long_thread => :comments(thread(129))
+  }
+}
+
+// An entry as it was drawn. It has no parent once it's the top of a parcel.
+data Drawn { id: EntryId, parent: EntryId?, spelling: Spelling, content: Content }
+
+fn Drawn.is_too_deep(self) -> Bool { @content is :long_thread }
+
+fn Drawn.is_unreadable(self) -> Bool {
+  @spelling is :empty or @content is :deep_document | :twin_labels
+}
+
+fn Drawn.clashes_with(self, other: Drawn) -> Bool {
+  @id != other.id
+    and @parent is not none
+    and @parent == other.parent
+    and @spelling.text.equals_no_case_ascii(other.spelling.text)
+}
+
+// Saving has to succeed if no entry is at fault, and otherwise has to name one that is.
+fn expect_right_answer(map: Attachments, entries: [Drawn]) {
+  at_fault = entries.filter(entry => {
+    entry.is_too_deep() or entry.is_unreadable() or entries.any(other => entry.clashes_with(other))
+  })
+
+  saved = map.save() catch problem {
+    expect at_fault.any(entry => "{problem}".starts_with("entry {entry.id.number}'s"))
+    return
+  }
+
+  loaded = Attachments.load(saved) catch refusal { panic("the save didn't load: {refusal}") }
+  expect at_fault.is_empty() and loaded.size == map.size
+  expect loaded.parcels().map(parcel => parcel.size) == map.parcels().map(parcel => parcel.size)
+}
+
+type Step = insert(u8, Spelling, Content) | remove(u8) | purge_oldest
+type Steps = List<Step> where it.size <= 20
+
+test "a map is saved just when it would load, and a failure names an entry at fault" (
+  steps: Steps,
+) {
+  var map = Attachments.new(), entries = List<Drawn>()
+  for step in steps {
+    live = [root] + entries.map(entry => entry.id).filter(id => map.has(id))
+    match step {
+      :insert(pick, spelling, content) => {
+        parent = live[Int(pick) % live.size]
+        key = Label { text: spelling.text }
+        id = map.insert(parent, key, attachment(content)) catch :key_taken(_) { continue }
+        entries.push(Drawn { id, parent, spelling, content })
+      }
+      :remove(pick) => {
+        id = live[Int(pick) % live.size]
+        map.remove(id, Moment.epoch())
+        if edit entries.first_where(entry => entry.id == id) is some(top) { top.parent = none }
+      }
+      :purge_oldest => if map.parcels().first() is some(oldest) {
+        entries.retain(entry => map.parcel_of(entry.id) != oldest.id)
+        map.purge(oldest.id)
+      }
+    }
+
+    expect_right_answer(map, entries)
+  }
+}
