@@ -24,15 +24,18 @@
     been in the trash.
 11. A purge never costs time in proportion to the parcels that it leaves, so I can purge after every
     removal.
-12. Saving changes nothing, and whatever I've done to a map, its save loads. It only fails, with its
-    reason, at two limits: ids that have passed 2^62, and a key or value that nests too deeply to be
-    read back. With the same weighing function, the loaded map answers every series of calls as the
-    saved one would have, apart from orders that were never promised.
+12. If saving gives me bytes, a load with the same types accepts them, whatever those types are.
+    Saving only fails for a map whose bytes wouldn't have loaded, and tells me which entry or limit
+    is the cause. It never changes the map. If my keys and values read back as they were written,
+    then with the same weighing function, the loaded map answers every series of calls as the saved
+    one would have, apart from orders that were never promised.
 13. Whatever bytes I load, I get either a refusal with a true reason, or a map that keeps all of
-    these rules. Loading never panics, hangs, drops a part or repairs anything by a guess.
+    these rules. Loading never hangs, drops a part or repairs anything by a guess. Neither it nor
+    saving panics, unless my own conversion code does, or a type that the compiler warns is too wide
+    runs out of stack.
 14. An id that was given out before a save is never given out again after its load, even if its
     entry or parcel is long gone.
-15. Loading weighs nothing, and old parcels keep their weights and their exact times.
+15. Saving and loading weigh nothing, and old parcels keep their weights and their exact times.
 16. Saving and loading take time about in proportion to the map's size, at any depth of nesting.
 17. When a restore with parents succeeds, my parcel's top entry is live, under the parent and key
     that it was removed from. Each other parcel that it restores is back whole, in its own place too.
@@ -58,6 +61,9 @@
   isn't in the trash.
 - `:rename_by` gives up, and the restore is refused, after one more try than the parent has
   children. That only happens if the function repeats itself.
+- If a map can't be saved for several reasons, `:out_of_ids` comes first, and then `:too_deep`.
+- A program that saves a map doesn't build if its keys or values are of a type that can be written
+  but never read, such as `Literal`.
 - A save with bytes after its end isn't a whole save.
 - A save is refused if a parcel weighs more than its entries could have, or if its old parent is in
   that parcel or an earlier one. Only a live entry can be removed, so no map gets that way.

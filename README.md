@@ -69,7 +69,7 @@ A refused call changes nothing, and fails with a `Refusal`: `:key_taken(holder)`
 ## Saving and loading
 | Call | What it does |
 |-|-|
-| `save()` | Returns the whole map, with its trash, as bytes. |
+| `save()` | Returns the whole map, with its trash, as bytes. It fails if `load` would refuse them. |
 | `TrashMap<K, V>.load(saved, weigh)` | Makes a map from those bytes, in any later run. Entries and parcels keep their ids, and new ones get the ids that they'd have got. `weigh` is as for `new`, and is only for later removals: old parcels keep their weights. |
 
 This program keeps its map in a file. It only starts afresh if there's no file, and stops without touching one that's refused.
@@ -114,6 +114,17 @@ Before you release it, run `stet needs src/main.stet --fix` to let it use that f
 
 Text and numbers can be saved as they are, as keys or as values. A type of your own needs a line for `Bytes`, or a `StandIn` that says what to write for it (`stet doc BYTES`). A map of other types can do everything but save and load.
 
+`save` reads its own bytes back before it hands them to you, so it takes about as long as writing and loading them, and needs room for a second copy of the map. It weighs nothing. If they wouldn't load, it fails with a `CannotSave`, and changes nothing:
+
+| Reason | What it means |
+|-|-|
+| `:too_deep(entry)` | That entry's key or value is of a type that contains itself, and nests more than Stet's 256 levels. A record counts as two. |
+| `:unreadable(entry)` | That entry's key or value can be written, but not read back. Examples are a `json.Tree` that nests over 100 levels, a number of over 5,000 digits in a `json.AsText`, and a value that your `from_stand_in` refuses. |
+| `:key_clash(entry)` | That entry's key and a sibling's would load as the same key, as when they only differ in a field with `skip`. |
+| `:out_of_ids` | The next id is over 2^62, which takes a map that was loaded from a save written by hand. |
+
+The entry may be in the trash, and then `parcel_of(entry)` says where. Change its value or its key, or purge it, and save again. If several are at fault, each save names one.
+
 A bad save is refused whole. `load` then fails with a `BadSave`, which you can match on or print:
 
 | Reason | What it means |
@@ -126,8 +137,9 @@ A bad save is refused whole. `load` then fails with a `BadSave`, which you can m
 Saving and loading take time about in proportion to the map's size, at any depth. They have these limits:
 - **Some damage goes unnoticed.** A save has no checksum, so if a changed byte leaves a sound map, such as one with another letter in a value, that map is loaded. Nor does it name its types, so a number can be read as another kind of number.
 - **A loaded map knows nothing of what happened after its save.** So it can give out again an id that was given after that. If you keep ids elsewhere, save the map before you store them.
-- **`save` fails rather than give bytes that wouldn't load.** Its `CannotSave` is `:too_deep(entry)` if that entry's key or value is of a type that contains itself, and nests more than Stet's 256 levels. It's `:out_of_ids` if the next id is over 2^62, which takes a map that was loaded from a save written by hand. In either case the map still works.
-- **Your types have to read back as they were written.** One with a `skip`, or a `StandIn` that loses something or panics, does the same here.
+- **What your types leave out is lost.** A field with `skip`, or whatever a `StandIn` drops, doesn't come back. That doesn't stop a save, so long as the map would load.
+- **Your own conversion code may panic,** in saving or in loading. That's a `StandIn`, a `read`, an `upgrade` or a function that a `where` calls. Saving runs the code that reads, as well as the code that writes.
+- **A very wide type that contains itself may run out of stack,** in saving or in loading. `stet check` warns of such a type (deep-input).
 
 ### The form
 A save begins with the eight letters `trashmap`, a zero byte, and a byte for its version, which is 1. Every later version will begin in the same way. The rest is one list:
@@ -213,7 +225,8 @@ A save in that form loads if it keeps these rules. Parcels can be in any order.
 - A purge hands back each parcel that it took, oldest first, with each of its values once.
 
 **Saving and loading**
-- Whatever you've done to a map, `load` accepts the bytes that `save` gives for it, if your keys and values read back as they were written (see below). The loaded map has the same entries, with their ids, places and values, the same parcels, the same size and trash weight, and the same next ids. It has the weighing function that you gave to `load`.
+- If `save` gives you bytes, a `load` with the same types accepts them, whatever those types and your weighing function are. That's because `save` checks it on every call.
+- If your keys and values read back as they were written, as text does, that check never fails: whatever you've done to the map, saving only fails with `:too_deep` or `:out_of_ids`. The loaded map then has the same entries, with their ids, places and values, the same parcels, the same size and trash weight, and the same next ids. It has the weighing function that you gave to `load`.
 - An id that was given out before a save isn't given out after its load, whatever changes follow, even if its entry or parcel is long gone.
 - Whatever bytes a map was loaded from, all the other proofs hold for it. Its size and its parcels' sizes are true counts of their entries, and no two parcels are each waiting for the other to bring back a parent.
 
@@ -224,16 +237,15 @@ A save in that form loads if it keeps these rules. Parcels can be in any order.
 - Every call ends.
 
 ### Where the proofs stop
-- They're checked for maps from Text to Text and from Int to Size. `path_of` and `contents` are only checked with Int keys. `children`, and the rules about a series of calls (in proved.stet), are only checked with Text keys.
-- Those about saving rest on Stet's own claims for its binary format, so they only cover types that it promises to read back, such as text and numbers. For others, it isn't proved that a save will load. A `json.Tree` is one: if it nests over 100 levels, `save` succeeds and `load` then refuses the whole map. That's a bug, which REVIEWS.md describes.
-- It's only tested that `save` doesn't fail with `:too_deep` for a map that it could have saved.
+- They're checked for maps from Text to Text and from Int to Size. `path_of` and `contents` are only checked with Int keys. `children`, and the rules about a series of calls (in proved.stet), are only checked with Text keys. The first two about saving are checked for any types.
+- It's only tested that a failed save gives a true reason and names an entry at fault, and that `save` doesn't fail with `:too_deep` for a map that it could have saved.
 - They use the weighing and renaming functions that are in this project, and suppose that those return. To have a rule proved for your own types and functions, claim it on a function of yours that calls the package.
 - They're about calls that return. A few assumptions about the package's own counts and indexes are checked at run time, and would panic if they were wrong.
 
 ## What's only tested
-That a loaded map answers every series of calls as the saved one would have is tested, by reloading in the model's histories. So is that a second save has the same bytes, that loading weighs nothing, and that the form is as described above. Each reason for refusing a save is tested by examples, and one save is cut at every byte, and has every byte changed to every other.
+That a loaded map answers every series of calls as the saved one would have is tested, by reloading in the model's histories. So is that a second save has the same bytes, that saving and loading weigh nothing, and that the form is as described above. Each reason for refusing a save is tested by examples, and one save is cut at every byte, and has every byte changed to every other. The reasons why saving fails are tested over random histories, with keys and values that don't read back.
 
-Examples test how `numbered` spells a key, the defaults (an entry weighs 1, and a restore refuses) and the words of a `Refusal` and a `BadSave`. The package is also compared with a plain model over random histories.
+Examples test how `numbered` spells a key, the defaults (an entry weighs 1, and a restore refuses) and the words of a `Refusal`, a `CannotSave` and a `BadSave`. The package is also compared with a plain model over random histories.
 
 No costs are proved. test/large.stet runs a million entries: deep, wide, in separate parcels, with a purge after each removal, too heavy to stay, in the way of a `:rename_by`, and in a chain of parcels that one call restores. It also reloads a million entries in a chain, under one parent, in separate parcels and in one parcel.
 

@@ -10,19 +10,24 @@ pub trait Savable = bytes.Bytes<bytes.Anywhere>
 
 // Why a map couldn't be saved. In each case, the bytes wouldn't have loaded.
 pub type CannotSave =
-  | too_deep(EntryId)  // That entry's key or value nests within itself, deeper than Stet can read.
-  | out_of_ids         // The next entry's or parcel's id is over 2^62.
+  | too_deep(EntryId)    // That entry's key or value nests within itself, too deeply to be read.
+  | out_of_ids           // The next entry's or parcel's id is over 2^62.
+  | unreadable(EntryId)  // That entry's key or value can be written, but its reader refuses that.
+  | key_clash(EntryId)   // That entry's key and a sibling's would be read back as the same key.
 
 pub CannotSave is Shown {
   fn text(self) -> Text {
     match self {
       :too_deep(id) => "entry {id.number}'s key or value is nested too deeply to save"
       :out_of_ids => "the map has given out too many ids to save"
+      :unreadable(id) => "entry {id.number}'s key or value couldn't be read back from a save"
+      :key_clash(id) => "entry {id.number}'s key would be the same as a sibling's once it was saved"
     }
   }
 }
 
-// Returns the whole map as bytes, with its trash, but without its weighing function.
+// Returns the whole map as bytes, with its trash, but without its weighing function. It fails if
+// `load` would refuse them.
 pub fn TrashMap.save<K: Key + Copy + Owned + Savable, V: Owned + Savable>(self) -> List<u8>
     fails CannotSave {
   claim if succeeds { @is_saved_as(result) }
@@ -38,7 +43,24 @@ pub fn TrashMap.save<K: Key + Copy + Owned + Savable, V: Owned + Savable>(self) 
   parcels = @trash.parcels.values().map(parcel => @parcel_row(parcel))
   body = (@forest.next_number, @trash.next_number, live, parcels)
   prove @is_written_as(body)
-  form.write(body)
+  saved = form.write(body)
+  check_loads<K, V>(saved)
+  saved
+}
+
+// A key or a value may not read back as it was written, and only its reader can tell. So this loads
+// a map's own save, and says which entry stopped it.
+fn check_loads<K: Key + Copy + Owned + Savable, V: Owned + Savable>(saved: [u8]) fails CannotSave {
+  claim succeeds == (read_parts<K, V>(saved) succeeds)
+  claim succeeds or fails :unreadable(_) or fails :key_clash(_)
+
+  _ = read_parts<K, V>(saved) catch refusal {
+    match refusal {
+      :wrong_type(id) => fail :unreadable(id)
+      :broken_rule(:key_repeated(id)) => fail :key_clash(id)
+      else => panic("only a key or a value can keep a map's own save from loading")
+    }
+  }
 }
 
 fn TrashMap.parcel_row<K: Key + Copy + Owned + Savable, V: Owned + Savable>(

@@ -138,6 +138,10 @@ test "old parcels keep their weights, and the new function is for later removals
   expect Files.load(saved, never_weigh).trash_weight() == 59
 }
 
+test "saving weighs nothing, and a loaded save is written as it was" {
+  expect Files.load(by_hand(), never_weigh).save() == by_hand()
+}
+
 test "the heaviest parcel that its entries can make comes back" {
   var files = Files.new(own_weight)
   top = files.insert(root, "top", 1 << 56)

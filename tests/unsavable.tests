@@ -2,7 +2,7 @@
 import big
 import bytes { Bytes }
 import json { Json }
-import trashmap { EntryId, ParcelId, Savable, TrashMap, root }
+import trashmap { CannotSave, EntryId, ParcelId, Savable, TrashMap, root }
 
 fn discard<K: Key + Copy + Owned, V: Owned>(edit map: TrashMap<K, V>, id: EntryId) -> ParcelId {
   map.remove(id, Moment.epoch()) else panic("the entry should be live")
@@ -22,9 +22,9 @@ fn expect_limit_between<V: Owned + Copy + Equal + Savable>(keep: V, good: V, bad
   expect reloaded(map).get(id) == good
 
   if edit map.get(id) is some(value) { value = bad }
-  expect map.save() fails _
+  expect map.save() fails :unreadable(named) and named == id
   parcel = discard(edit map, id)
-  expect map.save() fails _
+  expect map.save() fails :unreadable(named) and named == id
 
   var restored = copy map
   expect restored.restore(parcel) == id and restored.get(id) == bad
@@ -71,12 +71,12 @@ Name is Bytes { skip copy_number }
 test "siblings whose keys would load as the same key aren't saved" {
   var map = TrashMap<Name, Int>.new()
   folder = map.insert(root, Name { text: "f" }, 0)
-  map.insert(folder, Name { text: "a", copy_number: 1 }, 0)
+  first = map.insert(folder, Name { text: "a", copy_number: 1 }, 0)
   second_key = Name { text: "a", copy_number: 2 }
   second = map.insert(folder, second_key, 0)
-  expect map.save() fails _
+  expect map.save() fails :key_clash(named) and [first, second].has(named)
   whole = discard(edit map, folder)
-  expect map.save() fails _
+  expect map.save() fails :key_clash(named) and [first, second].has(named)
 
   map.restore(whole)
   alone = discard(edit map, second)
@@ -109,6 +109,13 @@ test "a chain of records is too deep at 129" {
 
   too_long = map.insert(root, "too long", thread(129))
   expect map.save() fails :too_deep(id) and id == too_long
+}
+
+test "a failure says what's wrong, and with which entry" {
+  id = EntryId { number: 2 }
+  expect "{CannotSave.unreadable(id)}" == "entry 2's key or value couldn't be read back from a save"
+  expect "{CannotSave.key_clash(id)}"
+    == "entry 2's key would be the same as a sibling's once it was saved"
 }
 
 // A key that's written in lower case, and can't be read if it's empty.
@@ -163,26 +170,36 @@ fn Drawn.is_unreadable(self) -> Bool {
   @spelling is :empty or @content is :deep_document | :twin_labels
 }
 
-fn Drawn.clashes_with(self, other: Drawn) -> Bool {
-  @id != other.id
-    and @parent is not none
-    and @parent == other.parent
-    and @spelling.text.equals_no_case_ascii(other.spelling.text)
+fn Drawn.clashes_with_any(self, entries: [Drawn]) -> Bool {
+  siblings = entries.filter(other => other.id != @id and other.parent == @parent)
+  @parent is not none
+    and siblings.any(other => @spelling.text.equals_no_case_ascii(other.spelling.text))
+}
+
+fn is_true_reason(problem: CannotSave, entries: [Drawn]) -> Bool {
+  match problem {
+    :too_deep(id) => entries.any(entry => entry.id == id and entry.is_too_deep())
+    :unreadable(id) => entries.any(entry => entry.id == id and entry.is_unreadable())
+    :key_clash(id) => entries.any(entry => entry.id == id and entry.clashes_with_any(entries))
+    :out_of_ids => false
+  }
 }
 
 // Saving has to succeed if no entry is at fault, and otherwise has to name one that is.
 fn expect_right_answer(map: Attachments, entries: [Drawn]) {
-  at_fault = entries.filter(entry => {
-    entry.is_too_deep() or entry.is_unreadable() or entries.any(other => entry.clashes_with(other))
-  })
-
   saved = map.save() catch problem {
-    expect at_fault.any(entry => "{problem}".starts_with("entry {entry.id.number}'s"))
+    expect is_true_reason(problem, entries)
+    expect (problem is :too_deep(_)) == entries.any(entry => entry.is_too_deep())
     return
   }
 
+  for entry in entries {
+    expect not entry.is_too_deep() and not entry.is_unreadable()
+    expect not entry.clashes_with_any(entries)
+  }
+
   loaded = Attachments.load(saved) catch refusal { panic("the save didn't load: {refusal}") }
-  expect at_fault.is_empty() and loaded.size == map.size
+  expect loaded.size == map.size
   expect loaded.parcels().map(parcel => parcel.size) == map.parcels().map(parcel => parcel.size)
 }
 
