@@ -1,0 +1,34 @@
+#!/bin/sh
+# A program whose load doesn't say how to weigh mustn't build, though the same one does if it says.
+# It starts in the package's folder.
+set -eu
+
+package=$PWD
+scratch=$(mktemp -d)
+trap 'rm -rf "$scratch"' EXIT
+
+stet new "$scratch/app" tool empty
+cd "$scratch/app"
+stet add "$package" me/trashmap
+
+build_with() {
+  cat > src/main.stet <<END
+import me/trashmap { TrashMap }
+
+fn byte_count(note: Text) -> Size { note.size }
+
+fn main() {
+  saved = TrashMap<Text, Text>.new(byte_count).save()
+  _ = TrashMap<Text, Text>.load($1)
+}
+END
+  stet build src/main.stet --dev -o built
+}
+
+build_with 'saved, byte_count'
+if build_with 'saved' > complaint 2>&1; then
+  echo "A load that doesn't say how to weigh was built."
+  exit 1
+fi
+
+grep 'error: .*weigh' complaint
