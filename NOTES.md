@@ -35,7 +35,8 @@
     runs out of stack.
 14. An id that was given out before a save is never given out again after its load, even if its
     entry or parcel is long gone.
-15. Saving and loading weigh nothing, and old parcels keep their weights and their exact times.
+15. Saving and loading weigh nothing, and old parcels keep their weights and their exact times. A
+    loaded map weighs its later removals only in a way that I chose at the load.
 16. Saving and loading take time about in proportion to the map's size, at any depth of nesting.
 17. When a restore with parents succeeds, my parcel's top entry is live, under the parent and key
     that it was removed from. Each other parcel that it restores is back whole, in its own place too.

@@ -28,7 +28,7 @@ An entry has an `EntryId`, which it keeps through the trash and back, and which 
 
 | Call | What it does |
 |-|-|
-| `TrashMap<K, V>.new(weigh)` | Makes an empty map. `weigh` is a named function from a value to a `Size`. Without it, each entry weighs 1. |
+| `TrashMap<K, V>.new(weigh)` | Makes an empty map. `weigh` is a named function from a value to a `Size`. Without it, each entry weighs 1, as with `one_each`. |
 | `insert(parent, key, value)` | Adds an entry and returns its id. It's refused if the key is taken or the parent isn't live. |
 | `get(id)` | Returns the value, which you can change in place. |
 | `find(parent, key)`, `find_path(keys)` | Return an entry's id. |
@@ -70,7 +70,9 @@ A refused call changes nothing, and fails with a `Refusal`: `:key_taken(holder)`
 | Call | What it does |
 |-|-|
 | `save()` | Returns the whole map, with its trash, as bytes. It fails if `load` would refuse them. |
-| `TrashMap<K, V>.load(saved, weigh)` | Makes a map from those bytes, in any later run. Entries and parcels keep their ids, and new ones get the ids that they'd have got. `weigh` is as for `new`, and is only for later removals: old parcels keep their weights. |
+| `TrashMap<K, V>.load(saved, weigh)` | Makes a map from those bytes, in any later run. Entries and parcels keep their ids, and new ones get the ids that they'd have got. `weigh` is only for later removals: old parcels keep their weights. |
+
+A save doesn't hold your weighing function, so every load has to be given one, or the program doesn't build. Pass the one that you gave to `new`. If you gave none, import `one_each`, which weighs a value of any type as 1.
 
 This program keeps its map in a file. It only starts afresh if there's no file, and stops without touching one that's refused.
 
@@ -86,9 +88,11 @@ type Notes = TrashMap<Text, Note>
 
 const file: Path = "notes.save"
 
+fn byte_count(note: Note) -> Size { note.text.size }
+
 fn open_notes() -> Notes {
-  saved = io.read(file) catch io.Error { reason: :missing, .. } { return Notes.new() }
-  Notes.load(saved)
+  saved = io.read(file) catch io.Error { reason: :missing, .. } { return Notes.new(byte_count) }
+  Notes.load(saved, byte_count)
 }
 
 fn main() -> u8 {
@@ -245,8 +249,8 @@ A save in that form loads if it keeps these rules. Parcels can be in any order.
 ## What's only tested
 That a loaded map answers every series of calls as the saved one would have is tested, by reloading in the model's histories. So is that a second save has the same bytes, that saving and loading weigh nothing, and that the form is as described above. Each reason for refusing a save is tested by examples, and one save is cut at every byte, and has every byte changed to every other. The reasons why saving fails are tested over random histories, with keys and values that don't read back.
 
-Examples test how `numbered` spells a key, the defaults (an entry weighs 1, and a restore refuses) and the words of a `Refusal`, a `CannotSave` and a `BadSave`. The package is also compared with a plain model over random histories.
+Examples test how `numbered` spells a key, the defaults (a new map's entries weigh 1, and a restore refuses) and the words of a `Refusal`, a `CannotSave` and a `BadSave`. The package is also compared with a plain model over random histories.
 
 No costs are proved. test/large.stet runs a million entries: deep, wide, in separate parcels, with a purge after each removal, too heavy to stay, in the way of a `:rename_by`, and in a chain of parcels that one call restores. It also reloads a million entries in a chain, under one parent, in separate parcels and in one parcel.
 
-Two scripts in test/ add the package to a new program and release it: the two examples above, and one that calls every method under `must only panic explicitly` and `must terminate`. A program can't use it under `must not panic`, because of the package's checks at run time.
+Scripts in test/ add the package to a new program. They release the examples above, and a program that calls every method under `must only panic explicitly` and `must terminate`, and they check that a load with no weighing function doesn't build. A program can't use the package under `must not panic`, because of its checks at run time.

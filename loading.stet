@@ -4,10 +4,11 @@ part of trashmap
 pub type BadSave = bad_save.BadSave
 pub type Flaw = bad_save.Flaw
 
-// Returns the map that was saved. `weigh` is only for later removals, and isn't called here.
+// Returns the map that was saved. `weigh` is only for later removals, and isn't called here. It
+// has no default, since a save doesn't say how its map was weighed.
 pub fn TrashMap.load<K: Key + Copy + Owned + Savable, V: Owned + Savable>(
   saved: [u8],
-  take weigh: fn(V) -> Size = one_each,
+  take weigh: fn(V) -> Size,
 ) -> TrashMap<K, V> fails BadSave {
   claim every source: TrashMap<K, V> {
     if reads_back<K, V>() and source.is_saved_as(saved) { succeeds and result.is_same_as(source) }

@@ -107,7 +107,8 @@ pub fn TrashMap.new(take weigh: fn(V) -> Size = one_each) -> TrashMap<K, V> {
   TrashMap { forest, values: Map(), trash: Bin.new(), weigh, size: 0 }
 }
 
-fn one_each<V: Owned>(_value: V) -> Size { 1 }
+// Gives every entry a weight of 1, for use as `load(saved, one_each)`.
+pub fn one_each<V: Owned>(_value: V) -> Size { 1 }
 
 // Whether an id is the root or a live entry.
 pub fn TrashMap.has(self, id: EntryId) -> Bool { @forest.top_of(id) == root }

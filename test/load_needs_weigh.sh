@@ -31,4 +31,4 @@ if build_with 'saved' > complaint 2>&1; then
   exit 1
 fi
 
-grep 'error: .*weigh' complaint
+grep -F 'error: arg-count: `load`' complaint

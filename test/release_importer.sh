@@ -18,7 +18,7 @@ must only panic explicitly
 must terminate
 
 import bytes { Bytes }
-import me/trashmap { TrashMap, root }
+import me/trashmap { TrashMap, one_each, root }
 
 data Name is Bytes { text: Text, version: Int = 0 }
 unique type Blob { bytes: Size }  // The package can't copy or save these.
@@ -63,7 +63,7 @@ fn main() {
 
   var names = TrashMap<Name, Name>.new()
   names.remove(names.insert(root, name, name), now)
-  check(TrashMap<Name, Name>.load(names.save()).parcels() == names.parcels())
+  check(TrashMap<Name, Name>.load(names.save(), one_each).parcels() == names.parcels())
 }
 END
 

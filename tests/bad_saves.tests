@@ -1,6 +1,6 @@
 // Saves that are damaged, or are written by hand as README.md describes.
 import bytes
-import trashmap { BadSave, EntryId, Flaw, ParcelId, TrashMap, numbered, root }
+import trashmap { BadSave, EntryId, Flaw, ParcelId, TrashMap, numbered, one_each, root }
 
 type Files = TrashMap<Text, Int>
 
@@ -26,19 +26,20 @@ const version_at = 9
 
 test "a save that's cut short or runs on is refused, and so is something else" {
   saved = trip_save()
-  for size in 0..saved.size { expect Files.load(saved[..size]) fails :not_a_save }
-  expect Files.load(concat([saved, [0]])) fails :not_a_save
-  expect Files.load(each("hello", "trashmap is a package")) fails :not_a_save
+  for size in 0..saved.size { expect Files.load(saved[..size], one_each) fails :not_a_save }
+  expect Files.load(concat([saved, [0]]), one_each) fails :not_a_save
+  expect Files.load(each("hello", "trashmap is a package"), one_each) fails :not_a_save
 }
 
 test "a later version is refused as that, whatever follows" {
   var saved = trip_save()
   saved[version_at] += 1
-  expect Files.load(saved) fails :later_version(2)
-  expect Files.load(concat([saved[..version_at + 1], "a new form"])) fails :later_version(2)
+  expect Files.load(saved, one_each) fails :later_version(2)
+  new_form = concat([saved[..version_at + 1], "a new form"])
+  expect Files.load(new_form, one_each) fails :later_version(2)
 
   saved[version_at] = 0
-  expect Files.load(saved) fails :not_a_save
+  expect Files.load(saved, one_each) fails :not_a_save
 }
 
 // Returns the live entries, after checking that every lookup agrees about each.
@@ -62,7 +63,7 @@ fn checked_entries(files: Files) -> List<EntryId> {
 // Makes every call on a map, and checks the rules that a caller can see.
 fn expect_sound(take files: Files) {
   saved = files.save()
-  expect Files.load(saved).save() == saved
+  expect Files.load(saved, one_each).save() == saved
 
   var ids = checked_entries(files)
   parcels = files.parcels()
@@ -104,7 +105,7 @@ test "with any one byte changed, a save is refused or gives a sound map" {
     for byte in 0..256 {
       var damaged = copy saved
       damaged[at] = u8(byte)
-      files = Files.load(damaged) catch _ { continue }
+      files = Files.load(damaged, one_each) catch _ { continue }
       expect_sound(files)
       loads += 1
     }
@@ -132,7 +133,7 @@ fn written(
 }
 
 fn flaw_in(saved: [u8]) -> Flaw? {
-  _ = Files.load(saved) catch :broken_rule(flaw) { return flaw }
+  _ = Files.load(saved, one_each) catch :broken_rule(flaw) { return flaw }
   none
 }
 
@@ -142,8 +143,9 @@ test "a key or a value of another type is refused, and its entry is named" {
   bad: Row = each((2, 1, number, number), (2, 1, text, text), (2, 1, text, number + number))
   good = row(1, 0, "a")
   saved = each(written([good, bad]), written([], [bundle(1, good, [bad])]))
-  expect Files.load(saved) fails :wrong_type(id) and id == entry(2)
-  expect Files.load(written([good], [bundle(1, bad)])) fails :wrong_type(top) and top == entry(2)
+  expect Files.load(saved, one_each) fails :wrong_type(id) and id == entry(2)
+  expect Files.load(written([good], [bundle(1, bad)]), one_each) fails :wrong_type(top)
+    and top == entry(2)
 }
 
 test "an id can't be used twice" {
@@ -168,7 +170,7 @@ test "an id has to be one that the map has given out" {
 test "a parcel's old parent has to have been given out, but may be gone" {
   expect flaw_in(written([], [bundle(1, row(1, each(-1, 10), "a"))]))
     == :old_parent_not_issued(parcel(1))
-  expect_sound(Files.load(written([], [bundle(1, row(1, 9, "a"))])))
+  expect_sound(Files.load(written([], [bundle(1, row(1, 9, "a"))]), one_each))
 }
 
 test "a key can't be under one parent twice" {
@@ -217,7 +219,7 @@ test "a loaded map has room for more ids" {
 
 test "a map that has passed the limit on ids works, but doesn't give a save that wouldn't load" {
   saved = each(written(next_entry: 1 << 62), written(next_parcel: 1 << 62))
-  var files = Files.load(saved)
+  var files = Files.load(saved, one_each)
   expect files.save() == saved
   expect files.remove(files.insert(root, "a", 1), day(0)) is not none
   expect files.save() fails :out_of_ids
@@ -225,7 +227,7 @@ test "a map that has passed the limit on ids works, but doesn't give a save that
 
 test "two parcels may come from one place, where a live entry now is" {
   saved = written([row(3, 0, "a")], [bundle(2, row(2, 0, "a")), bundle(1, row(1, 0, "a"))])
-  files = Files.load(saved)
+  files = Files.load(saved, one_each)
   expect files.find(root, "a") == entry(3)
   expect files.parcels().map(each => each.id) == [parcel(1), parcel(2)]
   expect_sound(files)
@@ -245,7 +247,7 @@ test "whatever is written by hand is refused, or gives a sound map with all of i
     bundle(id, row_of(top), if under is some(child) { [row_of(child)] } else { [] })
   })
 
-  files = Files.load(written(live.map(row_of), bundles)) catch :broken_rule(_) { return }
+  files = Files.load(written(live.map(row_of), bundles), one_each) catch :broken_rule(_) { return }
   expect files.size == live.size and files.parcels().size == trash.size
   expect_sound(files)
 }

@@ -1,4 +1,4 @@
-import trashmap { EntryId, ParcelId, TrashMap, numbered, root }
+import trashmap { EntryId, ParcelId, TrashMap, numbered, one_each, root }
 
 type Files = TrashMap<Text, Int>
 
@@ -73,12 +73,12 @@ test "other parcels from the same folders stay in the trash" {
 
 test "the parents are found after a reload, even if the clock was set back" {
   h = removed_home([5, 4, 3, 2, 1])
-  var files = Files.load(h.files.save())
+  var files = Files.load(h.files.save(), one_each)
   expect files.restore_with_parents(parcel(2)) == [h.home, h.docs, h.year]
   expect files.size == 4 and files.path_of(h.year) == ["home", "docs", "tax", "2026"]
   expect parcels_left(files) == [3, 1] and files.trash_weight() == 2
 
-  loaded = Files.load(files.save())
+  loaded = Files.load(files.save(), one_each)
   expect loaded.parcels() == files.parcels() and loaded.path_of(h.year) == files.path_of(h.year)
 }
 

@@ -1,6 +1,6 @@
 import bytes { Bytes }
 import codec
-import trashmap { EntryId, ParcelId, TrashMap, numbered, root }
+import trashmap { EntryId, ParcelId, TrashMap, numbered, one_each, root }
 
 type Files = TrashMap<Text, Int>
 
@@ -30,7 +30,7 @@ test "the form, worked by hand" {
   before = copy files
   expect files.save() == by_hand()
   expect files == before
-  expect Files.load(by_hand()).parcels() == files.parcels()
+  expect Files.load(by_hand(), one_each).parcels() == files.parcels()
 }
 
 fn reload(edit files: Files) {
@@ -75,7 +75,7 @@ test "an id isn't given out again after a reload, even if it's long gone" {
   first = remove_on(edit files, note, 0)
   folder = files.insert(root, "folder", 1)
   files.restore_to(first, folder, "note")
-  expect Files.load(files.save()).find_path(["folder", "note"]) == note
+  expect Files.load(files.save(), one_each).find_path(["folder", "note"]) == note
 
   second = remove_on(edit files, note, 0)
   third = remove_on(edit files, folder, 0)
@@ -129,13 +129,30 @@ test "old parcels keep their weights, and the new function is for later removals
   live = files.insert(root, "live", 7)
   saved = files.save()
 
-  var loaded = Files.load(saved)
+  var loaded = Files.load(saved, one_each)
   expect loaded.trash_weight() == 59
   loaded.remove(live, day(3))
   expect loaded.trash_weight() == 60
   expect loaded.purge_to_weight(10).map(each => each.parcel.weight) == [50]
   expect loaded.trash_weight() == 10
   expect Files.load(saved, never_weigh).trash_weight() == 59
+}
+
+test "a loaded map weighs its removals as it was told to at the load" {
+  var files = Files.new(own_weight)
+  note = files.insert(root, "note", 1000)
+  video = files.insert(root, "video", 5_000_000)
+  files.remove(note, day(0))
+  saved = files.save()
+
+  var by_bytes = Files.load(saved, own_weight)
+  by_bytes.remove(video, day(1))
+  expect by_bytes.purge_to_weight(1000).map(each => each.parcel.top) == [video]
+  expect by_bytes.trash_weight() == 1000
+
+  var by_count = Files.load(saved, one_each)
+  by_count.remove(video, day(1))
+  expect by_count.trash_weight() == 1001
 }
 
 test "saving weighs nothing, and a loaded save is written as it was" {
@@ -169,9 +186,9 @@ test "records and odd keys come back as they were" {
   }
 
   saved = cards.save()
-  var loaded = TrashMap<Text, Card>.load(saved)
+  var loaded = TrashMap<Text, Card>.load(saved, one_each)
   expect loaded.save() == saved and loaded.parcels() == cards.parcels()
-  expect Files.load(saved) fails :wrong_type(id) and 1 <= id.number <= 14
+  expect Files.load(saved, one_each) fails :wrong_type(id) and 1 <= id.number <= 14
 
   for parcel in cards.parcels() {
     cards.restore(parcel.id)
@@ -204,7 +221,7 @@ test "a value needn't be copyable, and may be optional" {
   sold = tickets.insert(root, (1, "a"), Ticket { seat: 12 })
   unsold = tickets.insert(sold, (1, "b"), none)
 
-  loaded = TrashMap<(Int, Text), Ticket?>.load(tickets.save())
+  loaded = TrashMap<(Int, Text), Ticket?>.load(tickets.save(), one_each)
   expect loaded.get(sold) is some(some(ticket)) and ticket.seat == 12
   expect loaded.get(unsold) is some(none) and loaded.find(sold, (1, "b")) == unsold
 }
@@ -220,7 +237,7 @@ fn outline(depth: Int) -> Outline {
 test "a value that's too deep to read back isn't saved" {
   var outlines = TrashMap<Text, Outline>.new()
   deepest = outlines.insert(root, "deepest", outline(255))
-  expect TrashMap<Text, Outline>.load(outlines.save()).get(deepest) == outline(255)
+  expect TrashMap<Text, Outline>.load(outlines.save(), one_each).get(deepest) == outline(255)
 
   deep = outlines.insert(root, "too deep", outline(256))
   expect outlines.save() fails :too_deep(id) and id == deep

@@ -2,7 +2,7 @@
 import big
 import bytes { Bytes }
 import json { Json }
-import trashmap { CannotSave, EntryId, ParcelId, Savable, TrashMap, root }
+import trashmap { CannotSave, EntryId, ParcelId, Savable, TrashMap, one_each, root }
 
 fn discard<K: Key + Copy + Owned, V: Owned>(edit map: TrashMap<K, V>, id: EntryId) -> ParcelId {
   map.remove(id, Moment.epoch()) else panic("the entry should be live")
@@ -11,7 +11,7 @@ fn discard<K: Key + Copy + Owned, V: Owned>(edit map: TrashMap<K, V>, id: EntryI
 fn reloaded<K: Key + Copy + Owned + Savable, V: Owned + Savable>(
   map: TrashMap<K, V>,
 ) -> TrashMap<K, V> {
-  TrashMap<K, V>.load(map.save())
+  TrashMap<K, V>.load(map.save(), one_each)
 }
 
 // Entry 2 can be saved with the first of these values, and not with the second.
@@ -198,7 +198,10 @@ fn expect_right_answer(map: Attachments, entries: [Drawn]) {
     expect not entry.clashes_with_any(entries)
   }
 
-  loaded = Attachments.load(saved) catch refusal { panic("the save didn't load: {refusal}") }
+  loaded = Attachments.load(saved, one_each) catch refusal {
+    panic("the save didn't load: {refusal}")
+  }
+
   expect loaded.size == map.size
   expect loaded.parcels().map(parcel => parcel.size) == map.parcels().map(parcel => parcel.size)
 }
