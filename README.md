@@ -60,7 +60,38 @@ An entry has an `EntryId`, which it keeps through the trash and back, and which 
 
 `restore_with_parents` is for a file whose folder was deleted after it. If the parcel's parent is in the trash, it restores the parcel that holds that parent first, and so on up. Each comes back whole, to the parent and key that it was removed from, and other parcels stay in the trash, even those from the same folders. It returns the top entry of each parcel that it restored, outermost first, so yours is last. It has no options, so use `restore` to rename or relocate.
 
-It restores all of those parcels or none. It's refused if yours isn't in the trash, a parent has been purged or a key is taken, and names the outermost thing in the way. A key also counts as taken by an entry that would come back with the parent, as when a file was replaced before its folder was deleted. Then the `holder` in `:key_taken` is still in the trash, and `parcel_of(holder)` says where. To keep both files, restore that parcel with its parents, and then yours under another key.
+It restores all of those parcels or none. It's refused if yours isn't in the trash, a parent has been purged or a key is taken, and names the outermost thing in the way. A key also counts as taken by an entry that would come back with the parent, as when a file was replaced before its folder was deleted. Then the `holder` in `:key_taken` is still in the trash, and `parcel_of(holder)` says where. To keep both files, restore that parcel with its parents, and then yours under another key:
+
+```stet
+import me/trashmap { EntryId, ParcelId, TrashMap, numbered, root }
+
+type Files = TrashMap<Text, Text>
+
+// Restores a parcel with its parents, and returns its top entry.
+fn restore_keeping_both(edit files: Files, wanted: ParcelId) -> EntryId {
+  tops = files.restore_with_parents(wanted) catch :key_taken(holder) {
+    if files.parcel_of(holder) is some(parcel) { files.restore_with_parents(parcel) }
+    return files.restore(wanted, if_key_taken: :rename_by(numbered))
+  }
+
+  tops[tops.size - 1]
+}
+
+fn main() {
+  var files = Files.new()
+  trip = files.insert(root, "trip", "")
+  docs = files.insert(trip, "docs", "")
+  tax = files.insert(docs, "tax", "paid")
+
+  wanted = files.remove(tax, Clock.now()) else panic("tax is live")
+  files.remove(docs, Clock.now())
+  files.insert(trip, "docs", "")
+  files.remove(trip, Clock.now())
+
+  restored = restore_keeping_both(edit files, wanted)
+  Console.print((files.path_of(restored) else []).join("/"))  // trip/docs (1)/tax
+}
+```
 
 A refused call changes nothing, and fails with a `Refusal`: `:key_taken(holder)`, `:parent_in_trash(parcel)`, `:no_such_parent` or `:no_such_parcel`. A refused `insert` doesn't hand its value back, so ask `obstacle` first if that can't be copied.
 

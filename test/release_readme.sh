@@ -21,6 +21,12 @@ stet release
 test "$(out/main)" = "trip (1)/packing"
 
 copy_example 2
+cp "$package/test/readme/keep_both.txt" src/main.tests
+stet release
+test "$(out/main)" = "trip/docs (1)/tax"
+rm src/main.tests
+
+copy_example 3
 stet needs src/main.stet --fix
 stet accept
 stet release
