@@ -1,14 +1,11 @@
 # Notes
 
 ## Open questions about the spec
-1. **What if a parcel's key is taken inside a parcel that would come back with it?** Say that I
-   remove "trip/budget", add a new "budget", remove "trip", and ask `restore_with_parents` for the
-   old "budget". The new one is in the trash, where it blocks no key (rule 1), but "trip" has to come
-   back whole, and then it would (rule 4). For now the call is refused and changes nothing. Its
-   `:key_taken` names the new "budget", which is the only case in which that entry isn't live.
+None.
 
 ## Rules that must always hold
-1. What I've removed never shows up in a lookup, and never stops me from using its key.
+1. What I've removed never shows up in a lookup, and never stops me from using its key, unless the
+   same call would bring it back (rule 18).
 2. Removing an entry puts it and all that's live under it in one parcel, and touches nothing else.
 3. Restoring a parcel brings back exactly what was removed with it. What I removed earlier stays in
    the trash.
@@ -41,7 +38,8 @@
 17. When a restore with parents succeeds, my parcel's top entry is live, under the parent and key
     that it was removed from. Each other parcel that it restores is back whole, in its own place too.
 18. It restores no parcel but mine and those that have to come back for its parent to be live. If
-    any of them can't come back, none does.
+    any of them can't come back, none does. That includes a key that's taken inside a parent's
+    parcel, and the refusal then names that entry, though it's in the trash.
 19. It takes about as long as restoring those parcels one by one, however many there are.
 
 ## Other rules

@@ -60,21 +60,26 @@ An entry has an `EntryId`, which it keeps through the trash and back, and which 
 
 `restore_with_parents` is for a file whose folder was deleted after it. If the parcel's parent is in the trash, it restores the parcel that holds that parent first, and so on up. Each comes back whole, to the parent and key that it was removed from, and other parcels stay in the trash, even those from the same folders. It returns the top entry of each parcel that it restored, outermost first, so yours is last. It has no options, so use `restore` to rename or relocate.
 
-It restores all of those parcels or none. It's refused if yours isn't in the trash, a parent has been purged or a key is taken, and names the outermost thing in the way. A key also counts as taken by an entry that would come back with the parent, as when a file was replaced before its folder was deleted. Then the `holder` in `:key_taken` is still in the trash, and `parcel_of(holder)` says where. To keep both files, restore that parcel with its parents, and then yours under another key:
+It restores all of those parcels or none. It's refused if yours isn't in the trash, a parent has been purged or a key is taken, and names the outermost thing in the way. A key also counts as taken by an entry that would come back with the parent, as when a file was replaced before its folder was deleted. Then the `holder` in `:key_taken` is still in the trash, and `parcel_of(holder)` says where.
+
+To keep both files, restore those parcels yourself, outermost first, and let each take another key if its own is taken. That works wherever the clashes are, however many there are. With `numbered`, it's only refused if your parcel isn't in the trash or a parent has been purged, and then nothing has changed.
 
 ```stet
 import me/trashmap { EntryId, ParcelId, TrashMap, numbered, root }
 
 type Files = TrashMap<Text, Text>
 
-// Restores a parcel with its parents, and returns its top entry.
+// Restores a parcel with its parents, numbering each key that's taken, and returns its top entry.
 fn restore_keeping_both(edit files: Files, wanted: ParcelId) -> EntryId {
-  tops = files.restore_with_parents(wanted) catch :key_taken(holder) {
-    if files.parcel_of(holder) is some(parcel) { files.restore_with_parents(parcel) }
-    return files.restore(wanted, if_key_taken: :rename_by(numbered))
+  // These are the parcel that its parent is in, the one that holds that one's parent, and so on.
+  var above = List<ParcelId>()
+  loop {
+    parcel = files.parcel(above.last() else wanted) else break
+    above.push(files.parcel_of(parcel.origin.parent) else break)
   }
 
-  tops[tops.size - 1]
+  for id in reverse above { files.restore(id, if_key_taken: :rename_by(numbered)) }
+  files.restore(wanted, if_key_taken: :rename_by(numbered))
 }
 
 fn main() {
@@ -280,7 +285,7 @@ A save in that form loads if it keeps these rules. Parcels can be in any order.
 ## What's only tested
 That a loaded map answers every series of calls as the saved one would have is tested, by reloading in the model's histories. So is that a second save has the same bytes, that saving and loading weigh nothing, and that the form is as described above. Each reason for refusing a save is tested by examples, and one save is cut at every byte, and has every byte changed to every other. The reasons why saving fails are tested over random histories, with keys and values that don't read back.
 
-Examples test how `numbered` spells a key, the defaults (a new map's entries weigh 1, and a restore refuses) and the words of a `Refusal`, a `CannotSave` and a `BadSave`. The package is also compared with a plain model over random histories.
+Examples test how `numbered` spells a key, the defaults (a new map's entries weigh 1, and a restore refuses) and the words of a `Refusal`, a `CannotSave` and a `BadSave`. The package is also compared with a plain model over random histories. The example that keeps both files is tested as it's shown, with clashes at random levels.
 
 No costs are proved. test/large.stet runs a million entries: deep, wide, in separate parcels, with a purge after each removal, too heavy to stay, in the way of a `:rename_by`, and in a chain of parcels that one call restores. It also reloads a million entries in a chain, under one parent, in separate parcels and in one parcel.
 
