@@ -1,4 +1,5 @@
 # Reviews
+Each describes the package at the commit that it names. Both bugs below have since been fixed, and so have point 4 of the first review and points 1 and 2 of the second. README.md now gives point 3 of the second as a limit.
 
 ## 2027-01-07, at 221a5d2
 One bug was found.
