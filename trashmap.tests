@@ -1,4 +1,4 @@
-type Files = TrashMap<Text, Int>
+import ./tests/helpers { Files, day, keys_left, own_weight, remove_on }
 
 test "entries nest, and are found by key, by path and by id" {
   var files = Files.new()
@@ -40,13 +40,6 @@ test "an id that was never given out finds nothing" {
   unknown = EntryId { number: each(-1, 1, Int.max_value()) }
   expect not files.has(unknown) and files.get(unknown) is none and files.path_of(unknown) is none
   expect files.insert(unknown, "a", 1) fails :no_such_parent
-}
-
-fn day(number: Int) -> Moment { Moment.epoch() + 24h * number }
-
-// Removes an entry that the test knows is live.
-fn remove_on(edit files: Files, id: EntryId, day_number: Int) -> ParcelId {
-  files.remove(id, day(day_number)) else panic("the entry should be live")
 }
 
 test "a removal hides an entry and everything under it from every lookup" {
@@ -344,8 +337,6 @@ test "a parcel's age counts from its latest removal" {
   expect s.files.purge_older_than(24h, day(21)).is_empty()
 }
 
-fn own_weight(value: Int) -> Size { value }
-
 // Makes a trash of parcels named a, b, c and so on, which were removed a day apart.
 fn trash_weighing(weights: [Int]) -> Files {
   var files = Files.new(own_weight)
@@ -355,8 +346,6 @@ fn trash_weighing(weights: [Int]) -> Files {
 
   files
 }
-
-fn keys_left(files: Files) -> List<Text> { files.parcels().map(parcel => parcel.origin.key) }
 
 test "by default each entry weighs one" {
   var s = scene()

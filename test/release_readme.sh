@@ -22,9 +22,10 @@ test "$(out/main)" = "trip (1)/packing"
 
 copy_example 2
 cp "$package/test/readme/keep_both.txt" src/main.tests
+sed 's|^import trashmap|import me/trashmap|' "$package/tests/helpers.tests" > src/helpers.tests
 stet release
 test "$(out/main)" = "trip/docs (1)/tax"
-rm src/main.tests
+rm src/main.tests src/helpers.tests
 
 copy_example 3
 stet needs src/main.stet --fix

@@ -1,13 +1,7 @@
 // Saves that are damaged, or are written by hand as README.md describes.
 import bytes
 import trashmap { BadSave, EntryId, Flaw, ParcelId, TrashMap, numbered, one_each, root }
-
-type Files = TrashMap<Text, Int>
-
-fn own_weight(value: Int) -> Size { value }
-fn day(number: Int) -> Moment { Moment.epoch() + 24h * number }
-fn entry(number: Int) -> EntryId { EntryId { number } }
-fn parcel(number: Int) -> ParcelId { ParcelId { number } }
+import ./helpers { Files, day, entry, own_weight, parcel }
 
 // A live entry, and two parcels, one of which holds the other's old parent.
 fn trip_save() -> List<u8> {

@@ -2,6 +2,7 @@
 // a caller can see after every step.
 import random
 import trashmap { EntryId, IfKeyTaken, IfParentGone, ParcelId, Refusal, TrashMap, numbered, root }
+import ./helpers { Files, day, entry, own_weight, parcel, reload }
 
 // The model numbers its entries and parcels from 1, as the package does. The root is 0.
 data Row { id: Int, parent: Int, key: Text, value: Int }
@@ -131,12 +132,6 @@ type Step =
   | reload
 
 type Outcome = done(List<Int>) | refused(Refusal) | purged(List<(Int, List<(Int, Int)>)>)
-type Files = TrashMap<Text, Int>
-
-fn entry(number: Int) -> EntryId { EntryId { number } }
-fn parcel(number: Int) -> ParcelId { ParcelId { number } }
-fn moment(day: Int) -> Moment { Moment.epoch() + 24h * day }
-fn own_weight(value: Int) -> Size { value }
 
 fn outcome_of(purged: [trashmap.Purged<Text, Int>]) -> Outcome {
   :purged(
@@ -144,12 +139,6 @@ fn outcome_of(purged: [trashmap.Purged<Text, Int>]) -> Outcome {
       each => (each.parcel.id.number, each.values.map(((id, value)) => (id.number, value)).sorted())
     )
   )
-}
-
-fn reload(edit files: Files) {
-  saved = files.save()
-  files = Files.load(saved, own_weight)
-  expect files.save() == saved
 }
 
 // Takes a step in the package. The model is only there to say which ids the step picks.
@@ -161,8 +150,8 @@ fn step_files(edit files: Files, model: Model, step: Step) -> Outcome {
       if edit files.get(entry(model.pick_entry(pick))) is some(stored) { stored = value }
       :done([])
     }
-    :remove(pick, day) => {
-      id = files.remove(entry(model.pick_entry(pick)), moment(day)) else return :done([])
+    :remove(pick, today) => {
+      id = files.remove(entry(model.pick_entry(pick)), day(today)) else return :done([])
       :done([id.number])
     }
     :restore(pick, new_parent, clash) => {
@@ -185,7 +174,7 @@ fn step_files(edit files: Files, model: Model, step: Step) -> Outcome {
       :done(files.restore_with_parents(parcel(model.pick_parcel(pick))).map(top => top.number))
     :purge(pick) =>
       outcome_of([files.purge(parcel(model.pick_parcel(pick))) else return :purged([])])
-    :purge_older_than(days, today) => outcome_of(files.purge_older_than(24h * days, moment(today)))
+    :purge_older_than(days, today) => outcome_of(files.purge_older_than(24h * days, day(today)))
     :purge_to_weight(limit) => outcome_of(files.purge_to_weight(limit % 32))
     :reload => {
       reload(edit files) catch problem { panic("a reload failed: {problem}") }
@@ -252,7 +241,7 @@ fn expect_same_trash(files: Files, model: Model) {
   for at, bundle in model.trash {
     found = parcels[at]
     expect found.id == parcel(bundle.id) and found.top == entry(bundle.rows[0].id)
-    expect found.removed_at == moment(bundle.day)
+    expect found.removed_at == day(bundle.day)
     expect found.size == bundle.rows.size and found.weight == bundle.weight()
 
     contents = files.contents(found.id) else panic("a listed parcel has contents")

@@ -1,9 +1,6 @@
 import trashmap { EntryId, ParcelId, TrashMap, numbered, one_each, root }
+import ./helpers { Files, day, parcel }
 
-type Files = TrashMap<Text, Int>
-
-fn day(number: Int) -> Moment { Moment.epoch() + 24h * number }
-fn parcel(number: Int) -> ParcelId { ParcelId { number } }
 fn parcels_left(files: Files) -> List<Int> { files.parcels().map(left => left.id.number) }
 
 // "budget" is in parcel 1, and "trip" is in parcel 2 with "route".

@@ -1,11 +1,7 @@
 import bytes { Bytes }
 import codec
 import trashmap { EntryId, ParcelId, TrashMap, numbered, one_each, root }
-
-type Files = TrashMap<Text, Int>
-
-fn own_weight(value: Int) -> Size { value }
-fn day(number: Int) -> Moment { Moment.epoch() + 24h * number }
+import ./helpers { Files, day, keys_left, own_weight, reload, remove_on }
 
 // This is the example in README.md.
 fn by_hand() -> List<u8> {
@@ -32,19 +28,6 @@ test "the form, worked by hand" {
   expect files == before
   expect Files.load(by_hand(), one_each).parcels() == files.parcels()
 }
-
-fn reload(edit files: Files) {
-  saved = files.save()
-  files = Files.load(saved, own_weight)
-  expect files.save() == saved
-}
-
-// Removes an entry that the test knows is live.
-fn remove_on(edit files: Files, id: EntryId, day_number: Int) -> ParcelId {
-  files.remove(id, day(day_number)) else panic("the entry should be live")
-}
-
-fn keys_left(files: Files) -> List<Text> { files.parcels().map(parcel => parcel.origin.key) }
 
 test "a parcel still knows its parent after a reload" {
   var files = Files.new(own_weight)

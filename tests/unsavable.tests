@@ -3,10 +3,7 @@ import big
 import bytes { Bytes }
 import json { Json }
 import trashmap { CannotSave, EntryId, ParcelId, Savable, TrashMap, one_each, root }
-
-fn discard<K: Key + Copy + Owned, V: Owned>(edit map: TrashMap<K, V>, id: EntryId) -> ParcelId {
-  map.remove(id, Moment.epoch()) else panic("the entry should be live")
-}
+import ./helpers { remove_on }
 
 fn reloaded<K: Key + Copy + Owned + Savable, V: Owned + Savable>(
   map: TrashMap<K, V>,
@@ -23,7 +20,7 @@ fn expect_limit_between<V: Owned + Copy + Equal + Savable>(keep: V, good: V, bad
 
   if edit map.get(id) is some(value) { value = bad }
   expect map.save() fails :unreadable(named) and named == id
-  parcel = discard(edit map, id)
+  parcel = remove_on(edit map, id, 0)
   expect map.save() fails :unreadable(named) and named == id
 
   var restored = copy map
@@ -75,11 +72,11 @@ test "siblings whose keys would load as the same key aren't saved" {
   second_key = Name { text: "a", copy_number: 2 }
   second = map.insert(folder, second_key, 0)
   expect map.save() fails :key_clash(named) and [first, second].has(named)
-  whole = discard(edit map, folder)
+  whole = remove_on(edit map, folder, 0)
   expect map.save() fails :key_clash(named) and [first, second].has(named)
 
   map.restore(whole)
-  alone = discard(edit map, second)
+  alone = remove_on(edit map, second, 0)
   expect reloaded(map).parcel_of(second) == alone
   map.restore_to(alone, root, second_key)
   expect reloaded(map).find(root, Name { text: "a" }) == second

@@ -1,16 +1,14 @@
 // Tests of README.md's `restore_keeping_both`. release_readme.sh puts them beside that example as
 // main.tests. They can't have that ending here, where the example is only in the README.
 
-fn discard(edit files: Files, id: EntryId) -> ParcelId {
-  files.remove(id, Moment.epoch()) else panic("the entry should be live")
-}
+import ./helpers { remove_on }
 
 test "both folders are kept, and so are both files" {
   var files = Files.new()
   trip = files.insert(root, "trip", "")
   docs = files.insert(trip, "docs", "")
   tax = files.insert(docs, "tax", "")
-  wanted = discard(edit files, tax)
+  wanted = remove_on(edit files, tax, 0)
   new_tax = if each(false, true) { some(files.insert(docs, "tax", "")) } else { none }
   files.remove(docs, Moment.epoch())
   new_docs = files.insert(trip, "docs", "")
@@ -50,7 +48,7 @@ test "every entry is kept, wherever the clashes are" (above: Levels, own_keys_ta
   for at, level in reverse levels {
     (parent, id) = (chain[at], chain[at + 1])
     if level.has_removed_sibling {
-      unrelated.push(discard(edit files, files.insert(parent, "b", "")))
+      unrelated.push(remove_on(edit files, files.insert(parent, "b", ""), 0))
     }
 
     if not level.is_removed {
@@ -58,7 +56,7 @@ test "every entry is kept, wherever the clashes are" (above: Levels, own_keys_ta
       continue
     }
 
-    needed.push(discard(edit files, id))
+    needed.push(remove_on(edit files, id, 0))
     places.push((id, parent, nth_key(level.keys_taken)))
     for number in 0..level.keys_taken {
       places.push((files.insert(parent, nth_key(number), ""), parent, nth_key(number)))
