@@ -1,15 +1,7 @@
 #!/bin/sh
 # A program whose load doesn't say how to weigh mustn't build, though the same one does if it says.
-# It starts in the package's folder.
 set -eu
-
-package=$PWD
-scratch=$(mktemp -d)
-trap 'rm -rf "$scratch"' EXIT
-
-stet new "$scratch/app" tool empty
-cd "$scratch/app"
-stet add "$package" me/trashmap
+. test/setup/importer.sh
 
 build_with() {
   cat > src/main.stet <<END

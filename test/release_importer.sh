@@ -2,16 +2,8 @@
 # Releases a program that calls every method of the package, with its own types and functions, and
 # under both of the `must` lines that the package keeps. An importer's release checks our code again,
 # with less help from our claims, so it can refuse what `stet prove` passes here.
-# It starts in the package's folder.
 set -eu
-
-package=$PWD
-scratch=$(mktemp -d)
-trap 'rm -rf "$scratch"' EXIT
-
-stet new "$scratch/app" tool empty
-cd "$scratch/app"
-stet add "$package" me/trashmap
+. test/setup/importer.sh
 
 cat > src/main.stet <<'END'
 must only panic explicitly

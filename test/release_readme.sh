@@ -1,15 +1,7 @@
 #!/bin/sh
 # Follows README.md as a new user would: adds the package to a new program, and releases each example.
-# It starts in the package's folder.
 set -eu
-
-package=$PWD
-scratch=$(mktemp -d)
-trap 'rm -rf "$scratch"' EXIT
-
-stet new "$scratch/app" tool empty
-cd "$scratch/app"
-stet add "$package" me/trashmap
+. test/setup/importer.sh
 
 copy_example() {
   awk -v wanted="$1" '/^```/ { inside = /stet/ && ++seen == wanted; next } inside' \
