@@ -1,9 +1,10 @@
-// Maps whose keys or values don't read back as they were written.
+// When saving a map fails, and which `CannotSave` it gives.
 import big
 import bytes { Bytes }
 import json { Json }
 import trashmap { CannotSave, EntryId, ParcelId, Savable, TrashMap, one_each, root }
-import ./helpers { remove_on }
+import ./by_hand { written }
+import ./helpers { Files, day, remove_on }
 
 fn reloaded<K: Key + Copy + Owned + Savable, V: Owned + Savable>(
   map: TrashMap<K, V>,
@@ -91,6 +92,23 @@ test "a value that loses a field is still saved" {
   expect reloaded(map).get(id) == Visited { text: "Welcome", hits: 0 }
 }
 
+type Outline is Bytes = point | section(List<Outline>)
+
+fn outline(depth: Int) -> Outline {
+  var made = Outline.point
+  for _ in 0..depth { made = :section([made]) }
+  made
+}
+
+test "a value that's too deep to read back isn't saved" {
+  var outlines = TrashMap<Text, Outline>.new()
+  deepest = outlines.insert(root, "deepest", outline(255))
+  expect TrashMap<Text, Outline>.load(outlines.save(), one_each).get(deepest) == outline(255)
+
+  deep = outlines.insert(root, "too deep", outline(256))
+  expect outlines.save() fails :too_deep(id) and id == deep
+}
+
 data Comment is Bytes { replies: List<Comment> }
 
 fn thread(length: Int) -> Comment {
@@ -108,8 +126,18 @@ test "a chain of records is too deep at 129" {
   expect map.save() fails :too_deep(id) and id == too_long
 }
 
+test "a map that has passed the limit on ids works, but doesn't give a save that wouldn't load" {
+  saved = each(written(next_entry: 1 << 62), written(next_parcel: 1 << 62))
+  var files = Files.load(saved, one_each)
+  expect files.save() == saved
+  expect files.remove(files.insert(root, "a", 1), day(0)) is not none
+  expect files.save() fails :out_of_ids
+}
+
 test "a failure says what's wrong, and with which entry" {
   id = EntryId { number: 2 }
+  expect "{CannotSave.too_deep(id)}" == "entry 2's key or value is nested too deeply to save"
+  expect "{CannotSave.out_of_ids}" == "the map has given out too many ids to save"
   expect "{CannotSave.unreadable(id)}" == "entry 2's key or value couldn't be read back from a save"
   expect "{CannotSave.key_clash(id)}"
     == "entry 2's key would be the same as a sibling's once it was saved"

@@ -1,10 +1,11 @@
+// What a save holds, and that a map comes back from it as it was.
 import bytes { Bytes }
 import codec
 import trashmap { EntryId, ParcelId, TrashMap, numbered, one_each, root }
 import ./helpers { Files, day, keys_left, own_weight, reload, remove_on }
 
 // This is the example in README.md.
-fn by_hand() -> List<u8> {
+fn sample_save() -> List<u8> {
   listing = """
     74 72 61 73 68 6d 61 70 00 01
     64 04 02
@@ -24,9 +25,9 @@ test "the form, worked by hand" {
   files.remove(folder, Moment.epoch() + 1s)
 
   before = copy files
-  expect files.save() == by_hand()
+  expect files.save() == sample_save()
   expect files == before
-  expect Files.load(by_hand(), one_each).parcels() == files.parcels()
+  expect Files.load(sample_save(), one_each).parcels() == files.parcels()
 }
 
 test "a parcel still knows its parent after a reload" {
@@ -139,7 +140,7 @@ test "a loaded map weighs its removals as it was told to at the load" {
 }
 
 test "saving weighs nothing, and a loaded save is written as it was" {
-  expect Files.load(by_hand(), never_weigh).save() == by_hand()
+  expect Files.load(sample_save(), never_weigh).save() == sample_save()
 }
 
 test "the heaviest parcel that its entries can make comes back" {
@@ -207,23 +208,4 @@ test "a value needn't be copyable, and may be optional" {
   loaded = TrashMap<(Int, Text), Ticket?>.load(tickets.save(), one_each)
   expect loaded.get(sold) is some(some(ticket)) and ticket.seat == 12
   expect loaded.get(unsold) is some(none) and loaded.find(sold, (1, "b")) == unsold
-}
-
-type Outline is Bytes = point | section(List<Outline>)
-
-fn outline(depth: Int) -> Outline {
-  var made = Outline.point
-  for _ in 0..depth { made = :section([made]) }
-  made
-}
-
-test "a value that's too deep to read back isn't saved" {
-  var outlines = TrashMap<Text, Outline>.new()
-  deepest = outlines.insert(root, "deepest", outline(255))
-  expect TrashMap<Text, Outline>.load(outlines.save(), one_each).get(deepest) == outline(255)
-
-  deep = outlines.insert(root, "too deep", outline(256))
-  expect outlines.save() fails :too_deep(id) and id == deep
-  expect "{trashmap.CannotSave.too_deep(EntryId { number: 2 })}"
-    == "entry 2's key or value is nested too deeply to save"
 }

@@ -1,6 +1,7 @@
-// Saves that are damaged, or are written by hand as README.md describes.
+// When a load is refused, and which `BadSave` it gives. Its saves are damaged, or written by hand.
 import bytes
 import trashmap { BadSave, EntryId, Flaw, ParcelId, TrashMap, numbered, one_each, root }
+import ./by_hand { Row, bundle, row, written }
 import ./helpers { Files, day, entry, own_weight, parcel }
 
 // A live entry, and two parcels, one of which holds the other's old parent.
@@ -108,24 +109,6 @@ test "with any one byte changed, a save is refused or gives a sound map" {
   expect loads > saved.size  // Some that really were changed got through.
 }
 
-type Row = (Int, Int, List<u8>, List<u8>)
-type Bundle = (Int, Int, i128, Row, List<Row>)
-
-fn row(id: Int, parent: Int, key: Text) -> Row { (id, parent, bytes.encode(key), bytes.encode(1)) }
-
-fn bundle(id: Int, top: Row, under: List<Row> = [], weight: i128 = 1, micros: Int = 0) -> Bundle {
-  (id, micros, weight, top, under)
-}
-
-fn written(
-  live: List<Row> = [],
-  trash: List<Bundle> = [],
-  next_entry: Int = 10,
-  next_parcel: Int = 5,
-) -> List<u8> {
-  concat(["trashmap\0", [1], bytes.encode((next_entry, next_parcel, live, trash))])
-}
-
 fn flaw_in(saved: [u8]) -> Flaw? {
   _ = Files.load(saved, one_each) catch :broken_rule(flaw) { return flaw }
   none
@@ -209,14 +192,6 @@ test "a loaded map has room for more ids" {
   next = each(0, (1 << 62) + 1, Int.max_value())
   expect flaw_in(written(next_entry: next)) == :next_entry_out_of_range(entry(next))
   expect flaw_in(written(next_parcel: next)) == :next_parcel_out_of_range(parcel(next))
-}
-
-test "a map that has passed the limit on ids works, but doesn't give a save that wouldn't load" {
-  saved = each(written(next_entry: 1 << 62), written(next_parcel: 1 << 62))
-  var files = Files.load(saved, one_each)
-  expect files.save() == saved
-  expect files.remove(files.insert(root, "a", 1), day(0)) is not none
-  expect files.save() fails :out_of_ids
 }
 
 test "two parcels may come from one place, where a live entry now is" {
