@@ -83,7 +83,8 @@ fn Model.restore(edit self, id: Int, new_parent: Int?, clash: Clash) -> Outcome 
   :done([top.id])
 }
 
-// This is the loop that callers used to write, but a refusal undoes it.
+// Tries an ordinary restore. If the parent is in the trash, it restores that one's parcel with its
+// own parents, and tries again. That's done on a copy, so that a refusal changes nothing.
 fn Model.restore_with_parents(edit self, id: Int) -> Outcome {
   first_try = @restore(id, none, :refuse)
   :refused(:parent_in_trash(holder)) = first_try else return first_try

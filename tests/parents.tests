@@ -123,7 +123,9 @@ test "a key that's taken at any level leaves every parcel in the trash" {
   expect files == before
 }
 
-test "after a refusal for a key in a parent's parcel, ordinary restores can keep both entries" {
+// This only works because the one clash is at the wanted parcel's own key. README.md has a way to
+// keep both entries wherever the clashes are, which test/readme/keep_both.txt tests.
+test "if only the parcel's own key is taken, its parents can come back first, and it's renamed" {
   var files = Files.new()
   _ = remove_and_replace(edit files, [3])
   expect files.restore_with_parents(parcel(1)) fails :key_taken(holder)
