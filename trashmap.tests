@@ -234,6 +234,15 @@ test "numbering takes the first number that no live entry has" {
   expect s.files.path_of(s.plan) == ["docs", "plan (2)"]
 }
 
+test "numbering adds to a key that ends in a number already" {
+  var files = Files.new()
+  parcel = remove_on(edit files, files.insert(root, "a (1)", 0), 0)
+  files.insert(root, "a (1)", 0)
+
+  id = files.restore(parcel, if_key_taken: :rename_by(numbered))
+  expect files.path_of(id) == ["a (1) (1)"]
+}
+
 fn with_primes(key: Text, number: Int) -> Text { key + "'".repeat(number - 1) }
 
 test "renaming finds a key even if every sibling has one of its candidates" {
@@ -270,6 +279,26 @@ test "a relocated parcel's key is checked under its new parent" {
   expect s.files.restore(s.parcel, :relocate(s.archive)) fails :key_taken(_)
   s.files.restore(s.parcel, :relocate(s.archive), :rename_by(numbered))
   expect s.files.path_of(s.plan) == ["archive", "plan (1)"]
+}
+
+test "a parcel is relocated twice if its parent is gone, and then its key is taken" {
+  var files = Files.new()
+  docs = files.insert(root, "docs", 0)
+  inbox = files.insert(root, "inbox", 0)
+  attic = files.insert(root, "attic", 0)
+  plan = files.insert(docs, "plan", 0)
+  files.insert(inbox, "plan", 0)
+  first = remove_on(edit files, plan, 0)
+  second = remove_on(edit files, docs, 0)
+  var no_attic = copy files
+
+  files.restore(first, :relocate(inbox), :relocate(attic))
+  expect files.path_of(plan) == ["attic", "plan"] and files.parcel_of(docs) == second
+
+  third = remove_on(edit no_attic, attic, 0)
+  expect no_attic.restore(first, :relocate(inbox), :relocate(attic)) fails :parent_in_trash(holder)
+    and holder == third
+  expect no_attic.parcels().map(parcel => parcel.id.number) == [1, 2, 3]
 }
 
 test "the trash is listed by time of removal, and ties by order of removal" {
@@ -328,6 +357,15 @@ test "a purge by age keeps a parcel of exactly that age, and one from the future
   expect files.purge_older_than(24h * 30, day(40)).is_empty()
   expect keys_of(files.purge_older_than(24h * 30, day(40) + 1us)) == ["exact"]
   expect files.purge_older_than(Duration.from_ms(Int.max_value()), day(1_000_000)).is_empty()
+}
+
+test "a purge with an age of zero takes only what was removed before that time" {
+  var files = Files.new()
+  for (key, time) in [("a", day(1) - 1us), ("b", day(1)), ("c", day(1) + 1us)] {
+    files.remove(files.insert(root, key, 0), time)
+  }
+
+  expect keys_of(files.purge_older_than(0s, day(1))) == ["a"] and keys_left(files) == ["b", "c"]
 }
 
 test "a parcel's age counts from its latest removal" {
@@ -410,6 +448,13 @@ test "that list goes by the time of removal, and ties by order of removal" {
 
   expect keys_of(files.purge_to_weight(10)) == ["g", "b", "c", "d", "e", "a"]
   expect keys_left(files) == ["f"]
+}
+
+test "a parcel that's dated far ahead outlasts a later removal in a purge by weight" {
+  var files = Files.new(own_weight)
+  files.remove(files.insert(root, "ahead", 10), day(10_000))
+  files.remove(files.insert(root, "note", 3), day(1))
+  expect keys_of(files.purge_to_weight(10)) == ["note"] and files.trash_weight() == 10
 }
 
 test "a parcel that weighs exactly the limit can stay" {

@@ -2,7 +2,7 @@
 import bytes { Bytes }
 import codec
 import trashmap { EntryId, ParcelId, TrashMap, numbered, one_each, root }
-import ./helpers { Files, day, keys_left, own_weight, reload, remove_on }
+import ./helpers { Files, day, keys_left, own_weight, parcel, reload, remove_on }
 
 // This is the example in README.md.
 fn sample_save() -> List<u8> {
@@ -139,6 +139,15 @@ test "a loaded map weighs its removals as it was told to at the load" {
   expect by_count.trash_weight() == 1001
 }
 
+test "a loaded parcel is weighed afresh if it's restored and removed again" {
+  var files = Files.load(sample_save(), one_each)
+  expect files.trash_weight() == 301
+
+  folder = files.restore(parcel(1))
+  expect files.path_of(folder) == ["b"]
+  expect files.remove(folder, day(0)) == parcel(2) and files.trash_weight() == 2
+}
+
 test "saving weighs nothing, and a loaded save is written as it was" {
   expect Files.load(sample_save(), never_weigh).save() == sample_save()
 }
@@ -184,6 +193,18 @@ test "records and odd keys come back as they were" {
     expect loaded.has(id) and loaded.get(id) == cards.get(id)
     expect loaded.path_of(id) == cards.path_of(id)
   }
+}
+
+type Cents = Decimal(2)
+
+test "a save doesn't name its types, so text or a number may load as another type" {
+  var texts = TrashMap<Text, Text>.new()
+  text = texts.insert(root, "a", "hi")
+  expect TrashMap<Text, List<Int>>.load(texts.save(), one_each).get(text) == [104, 105]
+
+  var numbers = Files.new()
+  number = numbers.insert(root, "a", 3)
+  expect TrashMap<Text, Cents>.load(numbers.save(), one_each).get(number) == 0.03
 }
 
 test "an empty map reloads" {

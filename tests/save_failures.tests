@@ -134,6 +134,12 @@ test "a map that has passed the limit on ids works, but doesn't give a save that
   expect files.save() fails :out_of_ids
 }
 
+test "a map that's out of ids says so, even if a value is too deep as well" {
+  var map = TrashMap<Text, Comment>.load(written(next_entry: 1 << 62), one_each)
+  map.insert(root, "too long", thread(129))
+  expect map.save() fails :out_of_ids
+}
+
 test "a failure says what's wrong, and with which entry" {
   id = EntryId { number: 2 }
   expect "{CannotSave.too_deep(id)}" == "entry 2's key or value is nested too deeply to save"
