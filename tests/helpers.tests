@@ -1,5 +1,5 @@
 // What the other test files share.
-import trashmap { EntryId, ParcelId, TrashMap }
+import trashmap { EntryId, ParcelId, TrashMap, root }
 
 pub type Files = TrashMap<Text, Int>
 
@@ -25,4 +25,16 @@ pub fn reload(edit files: Files) {
   saved = files.save()
   files = Files.load(saved, own_weight)
   expect files.save() == saved
+}
+
+// docs/plan is in the trash, and archive is empty.
+pub data Scene { files: Files, docs: EntryId, archive: EntryId, plan: EntryId, parcel: ParcelId }
+
+pub fn scene() -> Scene {
+  var files = Files.new()
+  docs = files.insert(root, "docs", 1)
+  archive = files.insert(root, "archive", 2)
+  plan = files.insert(docs, "plan", 3)
+  parcel = remove_on(edit files, plan, 0)
+  Scene { files, docs, archive, plan, parcel }
 }
