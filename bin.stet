@@ -66,7 +66,8 @@ internal fn Bin.new(next_number: Int = 1) -> Bin<K> {
   }
 }
 
-internal fn Bin.add(
+// Gives out the next id, and adds a parcel with it.
+internal fn Bin.add_with_new_id(
   edit self,
   top: EntryId,
   take origin: Place<K>,
@@ -89,12 +90,12 @@ internal fn Bin.add(
 
   id = ParcelId { number: @next_number }
   @next_number += 1
-  @put(Parcel { id, top, origin, removed_at, size, weight })
+  @add_with_id(Parcel { id, top, origin, removed_at, size, weight })
   id
 }
 
 // Adds a parcel whose id has been given out already.
-internal fn Bin.put(edit self, take parcel: Parcel<K>) {
+internal fn Bin.add_with_id(edit self, take parcel: Parcel<K>) {
   proved require 1 <= parcel.id.number < @next_number and not @parcels.has(parcel.id)
   proved require not @by_top.has(parcel.top)
   proved require 0 <= parcel.weight <= parcel.size * max_entry_weight

@@ -98,7 +98,7 @@ pub fn TrashMap.insert(edit self, parent: EntryId, take key: K, take value: V) -
   claim if succeeds { @size == old @size + 1 }
 
   if @obstacle(parent, key) is some(refusal) { fail refusal }
-  id = @forest.add(Place { parent, key })
+  id = @forest.add_with_new_id(Place { parent, key })
   proof agree_after_insert(old self, @forest, id)
   @values[id] = value
   @size += 1

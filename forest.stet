@@ -55,7 +55,8 @@ internal fn Forest.new(next_number: Int = 1) -> Forest<K> {
   Forest { nodes, next_number }
 }
 
-internal fn Forest.has(self, id: EntryId) -> Bool { @nodes.has(id) }
+// Whether a node is in any tree, be that the live one or another.
+internal fn Forest.holds(self, id: EntryId) -> Bool { @nodes.has(id) }
 
 // Returns the top of the tree that a node is in.
 internal fn Forest.top_of(self, id: EntryId) -> EntryId? { (try @nodes.get(id)).top }
@@ -67,7 +68,7 @@ internal fn Forest.child(self, parent: EntryId, key: K) -> EntryId? {
 }
 
 internal fn Forest.children(self, parent: EntryId) -> List<EntryId> {
-  require @has(parent)
+  require @holds(parent)
   claim every id: EntryId {
     result.has(id) == (@place_of(id) is some(place) and place.parent == parent)
   }
@@ -78,19 +79,19 @@ internal fn Forest.children(self, parent: EntryId) -> List<EntryId> {
 }
 
 internal fn Forest.child_count(self, parent: EntryId) -> Size {
-  require @has(parent)
+  require @holds(parent)
 
   @nodes[parent].children.size
 }
 
 // Returns the keys that lead down to a node.
 internal fn Forest.path_of(self, id: EntryId) -> List<K> {
-  require @has(id)
+  require @holds(id)
   claim result == @keys_down_to(id)
 
   var keys = List<K>(), at = id
   for climbed in 0..@nodes[id].depth {
-    invariant @has(at) and @nodes[at].depth == @nodes[id].depth - climbed
+    invariant @holds(at) and @nodes[at].depth == @nodes[id].depth - climbed
     invariant @keys_down_to(id) == @keys_down_to(at) + keys.reversed()
 
     place = @nodes[at].place else never
@@ -102,21 +103,22 @@ internal fn Forest.path_of(self, id: EntryId) -> List<K> {
   keys
 }
 
-internal fn Forest.add(edit self, take place: Place<K>) -> EntryId {
-  require @has(place.parent)
+// Gives out the next id, and adds a node with it under a parent.
+internal fn Forest.add_with_new_id(edit self, take place: Place<K>) -> EntryId {
+  require @holds(place.parent)
   proved require @child(place.parent, place.key) is none
   claim not (old self).has_issued(result) and @has_issued(result)
 
   id = EntryId { number: @next_number }
   @next_number += 1
-  @put(id, place)
+  @add_with_id(id, place)
   id
 }
 
-// Adds a node whose id has been given out already.
-internal fn Forest.put(edit self, id: EntryId, take place: Place<K>) {
-  require @has(place.parent)
-  proved require 0 < id.number < @next_number and not @has(id)
+// Adds a node under a parent, with an id that has been given out already.
+internal fn Forest.add_with_id(edit self, id: EntryId, take place: Place<K>) {
+  require @holds(place.parent)
+  proved require 0 < id.number < @next_number and not @holds(id)
   proved require @child(place.parent, place.key) is none
 
   edit parent = @nodes[place.parent]
@@ -125,9 +127,9 @@ internal fn Forest.put(edit self, id: EntryId, take place: Place<K>) {
   @nodes[id] = node
 }
 
-// The same, but as the top of a new tree.
-internal fn Forest.plant(edit self, id: EntryId) {
-  proved require 0 < id.number < @next_number and not @has(id)
+// Adds a node as the top of a new tree, with an id that has been given out already.
+internal fn Forest.add_top_with_id(edit self, id: EntryId) {
+  proved require 0 < id.number < @next_number and not @holds(id)
 
   @nodes[id] = Node { place: none, top: id, depth: 0 }
 }
@@ -135,14 +137,14 @@ internal fn Forest.plant(edit self, id: EntryId) {
 // Returns a node and everything under it, with each parent before its children. It's a loop so that
 // no depth of nesting can overflow the stack.
 internal fn Forest.branch(self, start: EntryId) -> List<EntryId> {
-  require @has(start)
+  require @holds(start)
   claim every id: EntryId { result.has(id) == @is_within(id, start) }
   claim has_no_repeats(result) and @lists_parents_first(result, start)
 
   var found: List<EntryId> = [start]
   for done in 0..@nodes.size {
     invariant done <= found.size and has_no_repeats(found) and @lists_parents_first(found, start)
-    invariant every id in found { @has(id) and @nodes[id].depth >= @nodes[start].depth }
+    invariant every id in found { @holds(id) and @nodes[id].depth >= @nodes[start].depth }
     invariant every id: EntryId {
       found.has(id)
         == (id == start or (@place_of(id) is some(place) and found[..done].has(place.parent)))
@@ -194,7 +196,7 @@ internal fn Forest.detach(edit self, start: EntryId) -> List<EntryId> {
   branch = @branch(start)
   depth = @nodes[start].depth
   prove every id in branch {
-    @has(id) and @nodes[id].depth >= depth and @nodes[id].top == @nodes[start].top
+    @holds(id) and @nodes[id].depth >= depth and @nodes[id].top == @nodes[start].top
   }
 
   place = @nodes[start].place.take() else panic("it was required to have a place")
@@ -205,7 +207,7 @@ internal fn Forest.detach(edit self, start: EntryId) -> List<EntryId> {
 
 // Hangs a whole tree under a node of another tree.
 internal fn Forest.attach(edit self, top: EntryId, take place: Place<K>) {
-  require @has(top) and @has(place.parent)
+  require @holds(top) and @holds(place.parent)
   proved require top != root and @top_of(top) == top and @top_of(place.parent) != top
   proved require @child(place.parent, place.key) is none
   claim every id: EntryId {
@@ -233,13 +235,13 @@ internal fn Forest.attach(edit self, top: EntryId, take place: Place<K>) {
 
 // Deletes a whole tree, and returns its nodes.
 internal fn Forest.delete(edit self, top: EntryId) -> List<EntryId> {
-  require @has(top)
+  require @holds(top)
   proved require top != root and @top_of(top) == top
   claim every id: EntryId { result.has(id) == ((old self).top_of(id) == top) }
   claim has_no_repeats(result)
   claim every id: EntryId {
     if (old self).top_of(id) == top {
-      not @has(id)
+      not @holds(id)
     } else {
       @top_of(id) == (old self).top_of(id) and @place_of(id) == (old self).place_of(id)
     }
@@ -298,7 +300,7 @@ fn deeper(depth: Size, levels: Int) -> Size {
 pub spec fn Forest.is_within(self, id: EntryId, ancestor: EntryId) -> Bool {
   decreases @depth_of(id)
 
-  @has(id)
+  @holds(id)
     and (id == ancestor or (@place_of(id) is some(place) and @is_within(place.parent, ancestor)))
 }
 
@@ -326,7 +328,7 @@ pub spec fn Forest.tree(self, top: EntryId) -> [EntryId] {
 
 // Whether the trees have the sizes that they'd have if `count` nodes had gone from one to another.
 // With no `from` the nodes are new, and with no `to` they've been deleted.
-pub spec fn Forest.has_moved(
+pub spec fn Forest.sizes_show_move(
   self,
   before: Forest<K>,
   count: Int,
@@ -357,16 +359,17 @@ pub spec fn has_no_repeats(ids: [EntryId]) -> Bool {
   }
 }
 
+// Whether a node is as `relabel` should leave it.
 spec fn is_relabeled<K: Key + Copy + Owned>(
   node: Node<K>,
   was: Node<K>,
-  has_moved: Bool,
+  is_in_branch: Bool,
   top: EntryId,
   levels: Int,
 ) -> Bool {
   identical(node.place, was.place)
     and identical(node.children, was.children)
-    and if has_moved {
+    and if is_in_branch {
       node.top == top and node.depth == was.depth + levels
     } else {
       node.top == was.top and node.depth == was.depth
@@ -374,7 +377,7 @@ spec fn is_relabeled<K: Key + Copy + Owned>(
 }
 
 proof fn Forest.closed_set_is_branch(self, found: [EntryId], start: EntryId, id: EntryId) {
-  require @has(start)
+  require @holds(start)
   require every each: EntryId {
     found.has(each)
       == (each == start or (@place_of(each) is some(place) and found.has(place.parent)))
@@ -418,7 +421,7 @@ pub proof fn Forest.count_move(
   require has_no_repeats(moved) and from != to
   require every id in moved { before.top_of(id) == from and @top_of(id) == to }
   require every id: EntryId { moved.has(id) or @top_of(id) == before.top_of(id) }
-  claim @has_moved(before, moved.size, from, to)
+  claim @sizes_show_move(before, moved.size, from, to)
 
   prove every top: EntryId {
     @tree_size(top) + (if from == top { moved.size } else { 0 })
@@ -436,7 +439,7 @@ pub proof fn Forest.count_move(
 
 // A list of taken keys that's longer than the parent has children must have some key twice.
 pub proof fn Forest.too_many_keys_repeat(self, parent: EntryId, keys: [K]) {
-  require @has(parent) and keys.size > @child_count(parent)
+  require @holds(parent) and keys.size > @child_count(parent)
   require every key in keys { @child(parent, key) is not none }
   claim not keys.all_distinct(key => key)
 

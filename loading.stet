@@ -30,7 +30,7 @@ fn read_parts<K: Key + Copy + Owned + Savable, V: Owned + Savable>(
   claim if succeeds { parts_agree(result.0.forest, result.0.trash, result.1) }
   claim every source: TrashMap<K, V> {
     if reads_back<K, V>() and source.is_saved_as(saved) {
-      succeeds and result.0.has_parts_of(source) and result.1 == source.size
+      succeeds and result.0.is_same_as(source) and result.1 == source.size
     }
   }
 
@@ -42,7 +42,7 @@ fn Loader.from_body(body: Body) -> Loader<K, V> fails BadSave {
   claim if succeeds { parts_agree(result.forest, result.trash, body.2.size) }
   claim every source: TrashMap<K, V> {
     if reads_back<K, V>() and source.is_written_as(body) {
-      succeeds and result.has_parts_of(source) and body.2.size == source.size
+      succeeds and result.is_same_as(source) and body.2.size == source.size
     }
   }
 
@@ -83,7 +83,7 @@ fn Loader.from_body(body: Body) -> Loader<K, V> fails BadSave {
 
   prove every source: TrashMap<K, V> {
     if reads_back<K, V>() and source.is_written_as(body) {
-      loader.is_all_of(source)
+      loader.has_same_contents_as(source)
         and parents_left_later(loader.forest, loader.trash)
         and loader.trash.weight == source.trash_weight()
     }
@@ -101,7 +101,7 @@ type Loader<K: Key + Copy + Owned + Savable, V: Owned + Savable> {
   values: Map<EntryId, V>,
   trash: Bin<K>,
 }
-  claim every id: EntryId { @values.has(id) == (@forest.has(id) and id != root) }
+  claim every id: EntryId { @values.has(id) == (@forest.holds(id) and id != root) }
   claim every id: EntryId {
     @trash.by_top.has(id) == (@forest.top_of(id) == id and id != root)
   }
@@ -110,25 +110,25 @@ type Loader<K: Key + Copy + Owned + Savable, V: Owned + Savable> {
 // also rules out cycles.
 fn Loader.add_under(edit self, top: EntryId, rows: [EntryRow]) fails BadSave {
   claim identical(@trash, old @trash) and @forest.next_number == old @forest.next_number
-  claim if succeeds { @forest.has_moved(old @forest, rows.size, none, top) }
+  claim if succeeds { @forest.sizes_show_move(old @forest, rows.size, none, top) }
   claim every source: TrashMap<K, V> {
     if (old self).is_ready_for(source, top, rows) {
-      succeeds and @is_part_of(source) and every id: EntryId {
-        @forest.has(id) == ((old @forest).has(id) or source.forest.top_of(id) == top)
+      succeeds and @has_some_of(source) and every id: EntryId {
+        @forest.holds(id) == ((old @forest).holds(id) or source.forest.top_of(id) == top)
       }
     }
   }
 
   for at, row in rows {
     invariant identical(@trash, old @trash) and @forest.next_number == old @forest.next_number
-    invariant @forest.has_moved(old @forest, at, none, top)
+    invariant @forest.sizes_show_move(old @forest, at, none, top)
     invariant every id: EntryId {
-      @forest.has(id)
-        == ((old @forest).has(id) or any earlier in 0..at { rows[earlier].0 == id.number })
+      @forest.holds(id)
+        == ((old @forest).holds(id) or any earlier in 0..at { rows[earlier].0 == id.number })
     }
 
     invariant every source: TrashMap<K, V> {
-      if (old self).is_ready_for(source, top, rows) { @is_part_of(source) }
+      if (old self).is_ready_for(source, top, rows) { @has_some_of(source) }
     }
 
     @add_entry(top, row)
@@ -139,15 +139,17 @@ fn Loader.add_entry(edit self, top: EntryId, row: EntryRow) fails BadSave {
   spec added = EntryId { number: row.0 }
 
   claim identical(@trash, old @trash) and @forest.next_number == old @forest.next_number
-  claim if succeeds { @forest.has_moved(old @forest, 1, none, top) }
+  claim if succeeds { @forest.sizes_show_move(old @forest, 1, none, top) }
   claim if succeeds {
-    every id: EntryId { @forest.has(id) == ((old @forest).has(id) or id == added) }
+    every id: EntryId {
+      @forest.holds(id) == ((old @forest).holds(id) or id == added)
+    }
   }
 
   claim every source: TrashMap<K, V> {
-    if (old self).is_part_of(source) and source.has_row_in(top, row) {
-      if (old @forest).has(EntryId { number: row.1 }) and not (old @forest).has(added) {
-        succeeds and @is_part_of(source)
+    if (old self).has_some_of(source) and source.has_row_in(top, row) {
+      if (old @forest).holds(EntryId { number: row.1 }) and not (old @forest).holds(added) {
+        succeeds and @has_some_of(source)
       }
     }
   }
@@ -155,7 +157,7 @@ fn Loader.add_entry(edit self, top: EntryId, row: EntryRow) fails BadSave {
   (id, place, value) = @read_entry(row)
   if @forest.top_of(place.parent) != top { fail :broken_rule(:parent_missing(id)) }
   if @forest.child(place.parent, place.key) is not none { fail :broken_rule(:key_repeated(id)) }
-  @forest.put(id, place)
+  @forest.add_with_id(id, place)
   proof @forest.count_move(old @forest, [id], none, top)
   @values[id] = value
 }
@@ -195,7 +197,7 @@ fn Loader.start_parcel(edit self, row: ParcelRow) -> EntryId fails BadSave {
   claim if succeeds { @has_started(old self, added, result, row.4.size + 1) }
   claim every source: TrashMap<K, V> {
     if (old self).has_whole_trees_of(source) and source.has_parcel_row(row) {
-      (old @trash.parcels).has(added) or (succeeds and @is_part_of(source))
+      (old @trash.parcels).has(added) or (succeeds and @has_some_of(source))
     }
   }
 
@@ -212,7 +214,7 @@ fn Loader.start_parcel(edit self, row: ParcelRow) -> EntryId fails BadSave {
   }
 
   prove every source: TrashMap<K, V> {
-    if @is_part_of(source) and source.parcel(id) is some(saved) { not @forest.has(saved.top) }
+    if @has_some_of(source) and source.parcel(id) is some(saved) { not @forest.holds(saved.top) }
   } by {
     @top_comes_with_parcel(source, id)
   }
@@ -233,11 +235,11 @@ fn Loader.start_parcel(edit self, row: ParcelRow) -> EntryId fails BadSave {
     }
   }
 
-  @forest.plant(top)
+  @forest.add_top_with_id(top)
   proof @forest.count_move(old @forest, [top], none, top)
   proof @forest.tree_size_is_count(top, [top])
   @values[top] = value
-  @trash.put(parcel)
+  @trash.add_with_id(parcel)
   top
 }
 
@@ -245,13 +247,13 @@ fn Loader.start_parcel(edit self, row: ParcelRow) -> EntryId fails BadSave {
 fn Loader.read_entry(self, row: EntryRow) -> (EntryId, Place<K>, V) fails BadSave {
   claim if succeeds { result.0.number == row.0 and result.1.parent.number == row.1 }
   claim if succeeds {
-    0 < row.0 < @forest.next_number and not @forest.has(result.0)
+    0 < row.0 < @forest.next_number and not @forest.holds(result.0)
   }
 
   claim every key: K {
     every value: V {
       if reads_back<K, V>() and encoding(key) == row.2 and encoding(value) == row.3 {
-        if 0 < row.0 < @forest.next_number and not @forest.has(EntryId { number: row.0 }) {
+        if 0 < row.0 < @forest.next_number and not @forest.holds(EntryId { number: row.0 }) {
           succeeds and result.1.key == key and identical(result.2, value)
         }
       }
@@ -261,7 +263,7 @@ fn Loader.read_entry(self, row: EntryRow) -> (EntryId, Place<K>, V) fails BadSav
   (number, parent, key_bytes, value_bytes) = row
   id = EntryId { number }
   if not (1 <= number < @forest.next_number) { fail :broken_rule(:entry_not_issued(id)) }
-  if @forest.has(id) { fail :broken_rule(:entry_repeated(id)) }
+  if @forest.holds(id) { fail :broken_rule(:entry_repeated(id)) }
   key = bytes.try_decode<K>(key_bytes) else fail :wrong_type(id)
   value = bytes.try_decode<V>(value_bytes) else fail :wrong_type(id)
   (id, Place { parent: EntryId { number: parent }, key }, value)

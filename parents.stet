@@ -93,7 +93,7 @@ fn TrashMap.obstacle_to_return(self, id: ParcelId) -> Refusal? {
   claim if result is some(refusal) { @is_kept_out_by(refusal, id) }
 
   origin = @trash.parcels[id].origin
-  if not @forest.has(origin.parent) { return :no_such_parent }
+  if not @forest.holds(origin.parent) { return :no_such_parent }
   :key_taken(try @forest.child(origin.parent, origin.key))
 }
 
@@ -139,7 +139,7 @@ pub spec fn TrashMap.is_kept_out_by(self, refusal: Refusal, id: ParcelId) -> Boo
   }
 }
 
-// The same, for the first of these parcels that can't return.
+// Whether a refusal tells the truth about the first of these parcels that can't return.
 pub spec fn TrashMap.is_first_obstacle(self, refusal: Refusal, chain: [ParcelId]) -> Bool {
   any at, link in chain {
     @is_kept_out_by(refusal, link) and every earlier in 0..at { @can_return(chain[earlier]) }

@@ -195,7 +195,7 @@ pub spec fn share_from<K>(parcel: Parcel<K>, first: Parcel<K>, limit: Int) -> In
   if parcel.weight > limit or is_older(parcel, first) { 0 } else { parcel.weight }
 }
 
-// It's the whole total if `first` is the oldest parcel, and none is over the limit by itself.
+// `weight_from` is at most the trash's weight, and is all of it if it leaves no parcel out.
 proof fn TrashMap.weight_from_is_part_of_total(self, first: Parcel<K>, limit: Int) {
   claim @weight_from(first, limit) <= @trash_weight()
   claim if every _, parcel in @trash.parcels {

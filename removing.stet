@@ -56,7 +56,7 @@ pub fn TrashMap.remove(edit self, id: EntryId, now: Moment) -> ignorable ParcelI
   proof same_ids_are_permutation(branch, (old self).entries_within(id))
   proof permutation_size(branch, (old self).entries_within(id))
   @size = Size.of(@size - branch.size) else panic("each of those entries was counted as live")
-  added = @trash.add(id, origin, now, branch.size, weight)
+  added = @trash.add_with_new_id(id, origin, now, branch.size, weight)
   proof agree_after_removal(old self, @forest, @trash, added, branch)
   added
 }

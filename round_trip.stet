@@ -112,13 +112,13 @@ spec fn TrashMap.has_entry_row<K: Key + Copy + Owned + Savable, V: Owned + Savab
 }
 
 // Whether all that has been loaded so far is just as it is in the map that was saved.
-spec fn Loader.is_part_of(self, source: TrashMap<K, V>) -> Bool {
+spec fn Loader.has_some_of(self, source: TrashMap<K, V>) -> Bool {
   reads_back<K, V>()
     and @forest.next_number == source.forest.next_number
     and @trash.next_number == source.trash.next_number
     and (every id, parcel in @trash.parcels { identical(source.parcel(id), some(parcel)) })
     and every id: EntryId {
-      if @forest.has(id) {
+      if @forest.holds(id) {
         @forest.top_of(id) == source.forest.top_of(id)
           and @forest.place_of(id) == source.forest.place_of(id)
           and identical(@values.get(id), source.values.get(id))
@@ -126,18 +126,18 @@ spec fn Loader.is_part_of(self, source: TrashMap<K, V>) -> Bool {
     }
 }
 
-// The same, and each of the map's trees has been loaded whole or not at all.
+// Whether each of the saved map's trees has been loaded whole or not at all, and nothing else has.
 spec fn Loader.has_whole_trees_of(self, source: TrashMap<K, V>) -> Bool {
-  @is_part_of(source) and every id: EntryId {
-    if source.forest.top_of(id) is some(top) { @forest.has(id) == @forest.has(top) }
+  @has_some_of(source) and every id: EntryId {
+    if source.forest.top_of(id) is some(top) { @forest.holds(id) == @forest.holds(top) }
   }
 }
 
 // Whether just the top of one of the map's trees has been loaded, and these rows are the rest.
 spec fn Loader.is_ready_for(self, source: TrashMap<K, V>, top: EntryId, rows: [EntryRow]) -> Bool {
-  @is_part_of(source)
+  @has_some_of(source)
     and source.has_rows_under(top, rows)
-    and @forest.has(top)
+    and @forest.holds(top)
     and every id: EntryId {
       if @forest.top_of(id) == top { id == top }
     }
@@ -157,8 +157,8 @@ spec fn Loader.has_started(
     and 0 <= parcel.origin.parent.number < @forest.next_number
     and @forest.next_number == before.forest.next_number
     and not before.trash.parcels.has(id)
-    and not before.forest.has(top)
-    and @forest.has_moved(before.forest, 1, none, top)
+    and not before.forest.holds(top)
+    and @forest.sizes_show_move(before.forest, 1, none, top)
     and @forest.tree_size(top) == 1
     and (every other: ParcelId {
       other == id or identical(@trash.parcels.get(other), before.trash.parcels.get(other))
@@ -169,7 +169,7 @@ spec fn Loader.has_started(
 }
 
 // Whether the loaded entries and parcels are just those of the map that was saved.
-spec fn Loader.is_all_of(self, source: TrashMap<K, V>) -> Bool {
+spec fn Loader.has_same_contents_as(self, source: TrashMap<K, V>) -> Bool {
   (every id: ParcelId { identical(@trash.parcels.get(id), source.parcel(id)) })
     and (every id: EntryId { @trash.by_top.get(id) == source.trash.by_top.get(id) })
     and every id: EntryId {
@@ -179,9 +179,9 @@ spec fn Loader.is_all_of(self, source: TrashMap<K, V>) -> Bool {
     }
 }
 
-// The same, with the map's total weight and its next ids.
-spec fn Loader.has_parts_of(self, source: TrashMap<K, V>) -> Bool {
-  @is_all_of(source)
+// Whether the whole of the saved map has been loaded: its contents, its totals and its next ids.
+spec fn Loader.is_same_as(self, source: TrashMap<K, V>) -> Bool {
+  @has_same_contents_as(source)
     and @trash.weight == source.trash_weight()
     and @forest.next_number == source.forest.next_number
     and @trash.next_number == source.trash.next_number
@@ -190,21 +190,21 @@ spec fn Loader.has_parts_of(self, source: TrashMap<K, V>) -> Bool {
 proof fn Loader.has_all_with_every_parcel(self, source: TrashMap<K, V>) {
   require @has_whole_trees_of(source)
     and every id, _ in source.trash.parcels { @trash.parcels.has(id) }
-  claim @is_all_of(source) and parents_left_later(@forest, @trash)
+  claim @has_same_contents_as(source) and parents_left_later(@forest, @trash)
   claim @trash.weight == source.trash_weight()
 
   prove every id: ParcelId { identical(@trash.parcels.get(id), source.parcel(id)) }
   prove every id: EntryId { @trash.by_top.get(id) == source.trash.by_top.get(id) }
   prove every id: EntryId {
-    if source.forest.top_of(id) is some(top) { @forest.has(top) }
+    if source.forest.top_of(id) is some(top) { @forest.holds(top) }
   }
 
-  prove every id: EntryId { @forest.has(id) == source.forest.has(id) }
+  prove every id: EntryId { @forest.holds(id) == source.forest.holds(id) }
 
   permutation_of_equal_maps(@trash.parcels, source.trash.parcels)
 }
 
 proof fn Loader.top_comes_with_parcel(self, source: TrashMap<K, V>, id: ParcelId) {
-  require @is_part_of(source) and source.trash.parcels.has(id)
-  claim if @forest.has(source.trash.parcels[id].top) { @trash.parcels.has(id) }
+  require @has_some_of(source) and source.trash.parcels.has(id)
+  claim if @forest.holds(source.trash.parcels[id].top) { @trash.parcels.has(id) }
 }

@@ -54,7 +54,7 @@ pub type TrashMap<K: Key + Copy + Owned, V: Owned> {
   weigh: fn(V) -> Size,
   pub readonly size: Size,  // How many entries are live.
 }
-  claim every id: EntryId { @values.has(id) == (@forest.has(id) and id != root) }
+  claim every id: EntryId { @values.has(id) == (@forest.holds(id) and id != root) }
   // Every tree but the live one is a parcel.
   claim every id: EntryId {
     @trash.by_top.has(id) == (@forest.top_of(id) == id and id != root)
@@ -96,7 +96,7 @@ pub fn one_each<V: Owned>(_value: V) -> Size { 1 }
 // The claims here and in the parts share these definitions, which are never compiled.
 
 // Whether an entry is in the map at all, either live or in the trash.
-pub spec fn TrashMap.holds(self, id: EntryId) -> Bool { @forest.has(id) }
+pub spec fn TrashMap.holds(self, id: EntryId) -> Bool { @forest.holds(id) }
 
 // An entry's value, whether it's live or in the trash.
 pub spec fn TrashMap.value_of(self, id: EntryId) -> read V? { @values.get(id) }
