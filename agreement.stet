@@ -1,7 +1,23 @@
-// What a map's forest, trash and size have to agree on, and the proofs that each change keeps that.
+// What a map's forest, values, trash and size agree on, and the proofs that each change keeps that.
 // Loading relies on these rules to tell a sound save from a bad one. Nothing here is compiled.
 part of trashmap
 
+// Whether each entry has a value, and nothing else does. The root has none.
+spec fn entries_have_values<K: Key + Copy + Owned, V: Owned>(
+  forest: Forest<K>,
+  values: Map<EntryId, V>,
+) -> Bool {
+  every id: EntryId { values.has(id) == (forest.holds(id) and id != root) }
+}
+
+// Whether every tree but the live one is a parcel, and every parcel is one of those trees.
+spec fn other_trees_are_parcels<K: Key + Copy + Owned>(forest: Forest<K>, trash: Bin<K>) -> Bool {
+  every id: EntryId {
+    trash.by_top.has(id) == (forest.top_of(id) == id and id != root)
+  }
+}
+
+// Whether the counts are true, and each parcel's old parent is one that it could have had.
 // It's opaque so that it doesn't slow down the proofs of the map's other claims.
 spec fn parts_agree<K: Key + Copy + Owned>(forest: Forest<K>, trash: Bin<K>, size: Int) -> Bool {
   opaque

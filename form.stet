@@ -1,11 +1,15 @@
-// The bytes of a save, which README.md describes. This module knows their layout, and nothing about
-// what makes a map sound.
+// The bytes of a save, which README.md describes. This module knows their layout and their limit on
+// ids, and nothing about what makes a map sound.
 import bytes
 import ./bad_save { BadSave }
 
 // The zero byte keeps a text that begins with this word from being taken for a save.
 const mark: [u8] = "trashmap\0".bytes
 const version: u8 = 1
+
+// A loaded map has to have room for more ids, or an insert or a removal would overflow. This leaves
+// it half of them. At a billion a second, a new map would take over a century to get here.
+pub const max_next_id = 1 << 62
 
 // These are tuples, since a record's bytes would have hashes of its fields' names, which nobody
 // could write by hand. Any change to them needs a new version.

@@ -6,7 +6,7 @@ pub type Flaw = bad_save.Flaw
 
 // Returns the map that was saved. `weigh` is only for later removals, and isn't called here. It
 // has no default, since a save doesn't say how its map was weighed.
-pub fn TrashMap.load<K: Key + Copy + Owned + Savable, V: Owned + Savable>(
+pub fn TrashMap.load<K: Savable, V: Savable>(
   saved: [u8],
   take weigh: fn(V) -> Size,
 ) -> TrashMap<K, V> fails BadSave {
@@ -14,36 +14,41 @@ pub fn TrashMap.load<K: Key + Copy + Owned + Savable, V: Owned + Savable>(
     if reads_back<K, V>() and source.is_saved_as(saved) { succeeds and result.is_same_as(source) }
   }
 
-  claim succeeds == (read_parts<K, V>(saved) succeeds)
+  claim succeeds == (Loader<K, V>.from_save(saved) succeeds)
   claim if succeeds { identical(result.weigh, weigh) }
 
-  (loader, size) = read_parts<K, V>(saved)
-  Loader { forest, values, trash } = take loader
-  TrashMap { forest, values, trash, weigh, size }
+  Loader { forest, values, trash, live_count } = Loader<K, V>.from_save(saved)
+  TrashMap { forest, values, trash, weigh, size: live_count }
 }
 
-// Returns the parts of the map that a save describes, and how many of its entries are live. This is
-// all that decides whether a save loads.
-fn read_parts<K: Key + Copy + Owned + Savable, V: Owned + Savable>(
-  saved: [u8],
-) -> (Loader<K, V>, Size) fails BadSave {
-  claim if succeeds { parts_agree(result.0.forest, result.0.trash, result.1) }
+// The parts of a map that have been loaded so far. They're dropped if the save is refused.
+//
+// A TrashMap can't do this job. It claims `parts_agree`, which only holds here once all of the rows
+// are in and have been checked. It also needs a weighing function, and `save` reads its own bytes
+// back without one.
+type Loader<K: Key + Copy + Owned + Savable, V: Owned + Savable> {
+  forest: Forest<K>,
+  values: Map<EntryId, V>,
+  trash: Bin<K>,
+  live_count: Size,  // How many live entries the save lists, even before they've been added.
+}
+  claim entries_have_values(@forest, @values)
+  claim other_trees_are_parcels(@forest, @trash)
+
+// Reads the whole of a save. This is all that decides whether it loads.
+fn Loader.from_save(saved: [u8]) -> Loader<K, V> fails BadSave {
+  claim if succeeds { parts_agree(result.forest, result.trash, result.live_count) }
   claim every source: TrashMap<K, V> {
-    if reads_back<K, V>() and source.is_saved_as(saved) {
-      succeeds and result.0.is_same_as(source) and result.1 == source.size
-    }
+    if reads_back<K, V>() and source.is_saved_as(saved) { succeeds and result.is_same_as(source) }
   }
 
-  body = form.read(saved)
-  (Loader<K, V>.from_body(body), body.2.size)
+  Loader<K, V>.from_body(form.read(saved))
 }
 
 fn Loader.from_body(body: Body) -> Loader<K, V> fails BadSave {
-  claim if succeeds { parts_agree(result.forest, result.trash, body.2.size) }
+  claim if succeeds { parts_agree(result.forest, result.trash, result.live_count) }
   claim every source: TrashMap<K, V> {
-    if reads_back<K, V>() and source.is_written_as(body) {
-      succeeds and result.is_same_as(source) and body.2.size == source.size
-    }
+    if reads_back<K, V>() and source.is_written_as(body) { succeeds and result.is_same_as(source) }
   }
 
   (next_entry, next_parcel, live, parcels) = body
@@ -59,6 +64,7 @@ fn Loader.from_body(body: Body) -> Loader<K, V> fails BadSave {
     forest: Forest.new(next_entry),
     values: Map(),
     trash: Bin.new(next_parcel),
+    live_count: live.size,
   }
 
   prove every source: TrashMap<K, V> {
@@ -94,17 +100,6 @@ fn Loader.from_body(body: Body) -> Loader<K, V> fails BadSave {
   loader.check_old_parents()
   loader
 }
-
-// The parts of a map that have been loaded so far. They're dropped if the save is refused.
-type Loader<K: Key + Copy + Owned + Savable, V: Owned + Savable> {
-  forest: Forest<K>,
-  values: Map<EntryId, V>,
-  trash: Bin<K>,
-}
-  claim every id: EntryId { @values.has(id) == (@forest.holds(id) and id != root) }
-  claim every id: EntryId {
-    @trash.by_top.has(id) == (@forest.top_of(id) == id and id != root)
-  }
 
 // Adds the entries under the top of a tree. Each one's parent has to be in that tree already, which
 // also rules out cycles.

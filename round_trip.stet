@@ -11,7 +11,7 @@ pub spec fn TrashMap.is_same_as(self, other: TrashMap<K, V>) -> Bool {
     and @trash.next_number == other.trash.next_number
 }
 
-// Whether neither of the next ids is over 2^62.
+// Whether neither of the next ids is over 2^62. It doesn't use `max_next_id`, so as to check it.
 pub spec fn TrashMap.has_ids_to_spare(self) -> Bool {
   @forest.next_number <= 1 << 62 and @trash.next_number <= 1 << 62
 }
@@ -32,17 +32,11 @@ spec fn reads_back_exactly<T: Owned + Savable>() -> Bool {
 }
 
 // Whether these bytes are a save of this map, which lists each parent before its children.
-pub spec fn TrashMap.is_saved_as<K: Key + Copy + Owned + Savable, V: Owned + Savable>(
-  self,
-  saved: [u8],
-) -> Bool {
+pub spec fn TrashMap.is_saved_as<K: Savable, V: Savable>(self, saved: [u8]) -> Bool {
   any body: Body { form.spells(saved, body) and @is_written_as(body) }
 }
 
-spec fn TrashMap.is_written_as<K: Key + Copy + Owned + Savable, V: Owned + Savable>(
-  self,
-  body: Body,
-) -> Bool {
+spec fn TrashMap.is_written_as<K: Savable, V: Savable>(self, body: Body) -> Bool {
   (next_entry, next_parcel, live, parcels) = body
   next_entry == @forest.next_number
     and next_parcel == @trash.next_number
@@ -55,10 +49,7 @@ spec fn TrashMap.is_written_as<K: Key + Copy + Owned + Savable, V: Owned + Savab
     }
 }
 
-spec fn TrashMap.has_parcel_row<K: Key + Copy + Owned + Savable, V: Owned + Savable>(
-  self,
-  row: ParcelRow,
-) -> Bool {
+spec fn TrashMap.has_parcel_row<K: Savable, V: Savable>(self, row: ParcelRow) -> Bool {
   (number, micros, weight, top, rows) = row
   @parcel(ParcelId { number }) is some(parcel)
     and micros == parcel.removed_at.micros()
@@ -70,7 +61,7 @@ spec fn TrashMap.has_parcel_row<K: Key + Copy + Owned + Savable, V: Owned + Sava
 }
 
 // Whether these are all the entries under the top of a tree, each once and after its parent.
-spec fn TrashMap.has_rows_under<K: Key + Copy + Owned + Savable, V: Owned + Savable>(
+spec fn TrashMap.has_rows_under<K: Savable, V: Savable>(
   self,
   top: EntryId,
   rows: [EntryRow],
@@ -90,17 +81,13 @@ spec fn TrashMap.has_rows_under<K: Key + Copy + Owned + Savable, V: Owned + Sava
     }
 }
 
-spec fn TrashMap.has_row_in<K: Key + Copy + Owned + Savable, V: Owned + Savable>(
-  self,
-  top: EntryId,
-  row: EntryRow,
-) -> Bool {
+spec fn TrashMap.has_row_in<K: Savable, V: Savable>(self, top: EntryId, row: EntryRow) -> Bool {
   id = EntryId { number: row.0 }
   @forest.top_of(id) == top and @forest.place_of(id) is some(place) and @has_entry_row(row, place)
 }
 
 // Whether a row has this place, and the value of the entry that it names.
-spec fn TrashMap.has_entry_row<K: Key + Copy + Owned + Savable, V: Owned + Savable>(
+spec fn TrashMap.has_entry_row<K: Savable, V: Savable>(
   self,
   row: EntryRow,
   place: Place<K>,
@@ -182,6 +169,7 @@ spec fn Loader.has_same_contents_as(self, source: TrashMap<K, V>) -> Bool {
 // Whether the whole of the saved map has been loaded: its contents, its totals and its next ids.
 spec fn Loader.is_same_as(self, source: TrashMap<K, V>) -> Bool {
   @has_same_contents_as(source)
+    and @live_count == source.size
     and @trash.weight == source.trash_weight()
     and @forest.next_number == source.forest.next_number
     and @trash.next_number == source.trash.next_number

@@ -1,10 +1,6 @@
 // Turns a map into bytes.
 part of trashmap
 
-// A loaded map has to have room for more ids, or an insert or a removal would overflow. This leaves
-// it half of them. At a billion a second, a new map would take over a century to get here.
-const max_next_id = 1 << 62
-
 // What saving asks of keys and values. Text and numbers have it, and `T is Bytes` gives it to a T.
 pub trait Savable = bytes.Bytes<bytes.Anywhere>
 
@@ -28,8 +24,7 @@ pub CannotSave is Shown {
 
 // Returns the whole map as bytes, with its trash, but without its weighing function. It fails if
 // `load` would refuse them.
-pub fn TrashMap.save<K: Key + Copy + Owned + Savable, V: Owned + Savable>(self) -> List<u8>
-    fails CannotSave {
+pub fn TrashMap.save<K: Savable, V: Savable>(self) -> List<u8> fails CannotSave {
   claim if succeeds { @is_saved_as(result) }
   claim if succeeds {
     every weigh: fn(V) -> Size { TrashMap<K, V>.load(result, weigh) succeeds }
@@ -44,17 +39,17 @@ pub fn TrashMap.save<K: Key + Copy + Owned + Savable, V: Owned + Savable>(self) 
   body = (@forest.next_number, @trash.next_number, live, parcels)
   prove @is_written_as(body)
   saved = form.write(body)
-  check_loads<K, V>(saved)
+  TrashMap<K, V>.check_loads(saved)
   saved
 }
 
 // A key or a value may not read back as it was written, and only its reader can tell. So this loads
 // a map's own save, and says which entry stopped it.
-fn check_loads<K: Key + Copy + Owned + Savable, V: Owned + Savable>(saved: [u8]) fails CannotSave {
-  claim succeeds == (read_parts<K, V>(saved) succeeds)
+fn TrashMap.check_loads<K: Savable, V: Savable>(saved: [u8]) fails CannotSave {
+  claim succeeds == (Loader<K, V>.from_save(saved) succeeds)
   claim succeeds or fails :unreadable(_) or fails :key_clash(_)
 
-  _ = read_parts<K, V>(saved) catch refusal {
+  _ = Loader<K, V>.from_save(saved) catch refusal {
     match refusal {
       :wrong_type(id) => fail :unreadable(id)
       :broken_rule(:key_repeated(id)) => fail :key_clash(id)
@@ -63,10 +58,8 @@ fn check_loads<K: Key + Copy + Owned + Savable, V: Owned + Savable>(saved: [u8])
   }
 }
 
-fn TrashMap.parcel_row<K: Key + Copy + Owned + Savable, V: Owned + Savable>(
-  self,
-  parcel: Parcel<K>,
-) -> ParcelRow fails CannotSave {
+fn TrashMap.parcel_row<K: Savable, V: Savable>(self, parcel: Parcel<K>) -> ParcelRow
+    fails CannotSave {
   proved require @parcel(parcel.id) == parcel
   claim if succeeds { result.0 == parcel.id.number and @has_parcel_row(result) }
   claim succeeds or fails :too_deep(_)
@@ -77,10 +70,8 @@ fn TrashMap.parcel_row<K: Key + Copy + Owned + Savable, V: Owned + Savable>(
 
 // Lists the entries under the top of a tree, with each parent before its children. Loading adds
 // each parent's children in this order, so a second save lists them in the same one.
-fn TrashMap.rows_under<K: Key + Copy + Owned + Savable, V: Owned + Savable>(
-  self,
-  top: EntryId,
-) -> List<EntryRow> fails CannotSave {
+fn TrashMap.rows_under<K: Savable, V: Savable>(self, top: EntryId) -> List<EntryRow>
+    fails CannotSave {
   proved require @forest.top_of(top) == top
   claim if succeeds { @has_rows_under(top, result) }
   claim succeeds or fails :too_deep(_)
@@ -90,11 +81,8 @@ fn TrashMap.rows_under<K: Key + Copy + Owned + Savable, V: Owned + Savable>(
   })
 }
 
-fn TrashMap.entry_row<K: Key + Copy + Owned + Savable, V: Owned + Savable>(
-  self,
-  id: EntryId,
-  place: Place<K>,
-) -> EntryRow fails CannotSave {
+fn TrashMap.entry_row<K: Savable, V: Savable>(self, id: EntryId, place: Place<K>) -> EntryRow
+    fails CannotSave {
   proved require @values.has(id)
   claim if succeeds { result.0 == id.number and @has_entry_row(result, place) }
   claim succeeds or fails :too_deep(_)

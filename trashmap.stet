@@ -11,7 +11,7 @@ import bytes
 import ./bad_save
 import ./bin { Bin, is_older, max_entry_weight }
 import ./forest { Forest, has_no_repeats, same_ids_are_permutation }
-import ./form { Body, EntryRow, ParcelRow }
+import ./form { Body, EntryRow, ParcelRow, max_next_id }
 import ./ids
 
 // Each part has the calls on one subject, followed by the terms and lemmas of their claims.
@@ -54,11 +54,8 @@ pub type TrashMap<K: Key + Copy + Owned, V: Owned> {
   weigh: fn(V) -> Size,
   pub readonly size: Size,  // How many entries are live.
 }
-  claim every id: EntryId { @values.has(id) == (@forest.holds(id) and id != root) }
-  // Every tree but the live one is a parcel.
-  claim every id: EntryId {
-    @trash.by_top.has(id) == (@forest.top_of(id) == id and id != root)
-  }
+  claim entries_have_values(@forest, @values)
+  claim other_trees_are_parcels(@forest, @trash)
   claim parts_agree(@forest, @trash, @size)
   // A parcel finds its parent by id, so an id that has left the map must never come back.
   claim every pub method except [get] { @keeps_ids_retired(old self) }
