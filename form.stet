@@ -2,6 +2,7 @@
 // ids, and nothing about what makes a map sound.
 import bytes
 import ./bad_save { BadSave }
+import ./ids { EntryId, ParcelId }
 
 // The zero byte keeps a text that begins with this word from being taken for a save.
 const mark: [u8] = "trashmap\0".bytes
@@ -12,17 +13,28 @@ const version: u8 = 1
 pub const max_next_id = 1 << 62
 
 // These are tuples, since a record's bytes would have hashes of its fields' names, which nobody
-// could write by hand. Any change to them needs a new version.
-
-// An entry's id, its parent's id, its key and its value. The last two are encoded by themselves, so
-// that one of the wrong type can be told from a save that was cut short.
-pub type EntryRow = (Int, Int, List<u8>, List<u8>)
-
-// A parcel's id, its time in microseconds, its weight, its top entry and the entries under that.
-pub type ParcelRow = (Int, Int, i128, EntryRow, List<EntryRow>)
+// could write by hand. Any change to them needs a new version. A distinct type is written as the
+// tuple beneath it, so the rows' methods name their fields at no cost.
 
 // The next entry's id, the next parcel's id, the live entries and the parcels.
 pub type Body = (Int, Int, List<EntryRow>, List<ParcelRow>)
+
+// The key and the value are encoded by themselves, so that one of the wrong type can be told from a
+// save that was cut short.
+pub type EntryRow = distinct (Int, Int, List<u8>, List<u8>)
+
+pub fn EntryRow.id(self) -> EntryId { EntryId { number: @value.0 } }
+pub fn EntryRow.parent(self) -> EntryId { EntryId { number: @value.1 } }
+pub fn EntryRow.key_bytes(self) -> read List<u8> { @value.2 }
+pub fn EntryRow.value_bytes(self) -> read List<u8> { @value.3 }
+
+pub type ParcelRow = distinct (Int, Int, i128, EntryRow, List<EntryRow>)
+
+pub fn ParcelRow.id(self) -> ParcelId { ParcelId { number: @value.0 } }
+pub fn ParcelRow.micros(self) -> Int { @value.1 }
+pub fn ParcelRow.weight(self) -> i128 { @value.2 }
+pub fn ParcelRow.top(self) -> read EntryRow { @value.3 }
+pub fn ParcelRow.under_top(self) -> read List<EntryRow> { @value.4 }
 
 pub fn write(body: Body) -> List<u8> {
   claim spells(result, body)

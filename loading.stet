@@ -77,7 +77,7 @@ fn Loader.from_body(body: Body) -> Loader<K, V> fails BadSave {
     invariant loader.forest.tree_size(root) == live.size + 1
       and parcels_match(loader.forest, loader.trash)
     invariant every id: ParcelId {
-      loader.trash.parcels.has(id) == any earlier in 0..at { parcels[earlier].0 == id.number }
+      loader.trash.parcels.has(id) == any earlier in 0..at { parcels[earlier].id() == id }
     }
 
     invariant every source: TrashMap<K, V> {
@@ -119,7 +119,7 @@ fn Loader.add_under(edit self, top: EntryId, rows: [EntryRow]) fails BadSave {
     invariant @forest.sizes_show_move(old @forest, at, none, top)
     invariant every id: EntryId {
       @forest.holds(id)
-        == ((old @forest).holds(id) or any earlier in 0..at { rows[earlier].0 == id.number })
+        == ((old @forest).holds(id) or any earlier in 0..at { rows[earlier].id() == id })
     }
 
     invariant every source: TrashMap<K, V> {
@@ -131,25 +131,24 @@ fn Loader.add_under(edit self, top: EntryId, rows: [EntryRow]) fails BadSave {
 }
 
 fn Loader.add_entry(edit self, top: EntryId, row: EntryRow) fails BadSave {
-  spec added = EntryId { number: row.0 }
-
   claim identical(@trash, old @trash) and @forest.next_number == old @forest.next_number
   claim if succeeds { @forest.sizes_show_move(old @forest, 1, none, top) }
   claim if succeeds {
     every id: EntryId {
-      @forest.holds(id) == ((old @forest).holds(id) or id == added)
+      @forest.holds(id) == ((old @forest).holds(id) or id == row.id())
     }
   }
 
   claim every source: TrashMap<K, V> {
     if (old self).has_some_of(source) and source.has_row_in(top, row) {
-      if (old @forest).holds(EntryId { number: row.1 }) and not (old @forest).holds(added) {
+      if (old @forest).holds(row.parent()) and not (old @forest).holds(row.id()) {
         succeeds and @has_some_of(source)
       }
     }
   }
 
-  (id, place, value) = @read_entry(row)
+  id = row.id()
+  (place, value) = @read_entry(row)
   if @forest.top_of(place.parent) != top { fail :broken_rule(:parent_missing(id)) }
   if @forest.child(place.parent, place.key) is not none { fail :broken_rule(:key_repeated(id)) }
   @forest.add_with_id(id, place)
@@ -162,15 +161,13 @@ fn Loader.add_parcel(edit self, row: ParcelRow) fails BadSave {
   claim if succeeds and parcels_match(old @forest, old @trash) { parcels_match(@forest, @trash) }
   claim if succeeds {
     every id: ParcelId {
-      @trash.parcels.has(id) == ((old @trash.parcels).has(id) or id.number == row.0)
+      @trash.parcels.has(id) == ((old @trash.parcels).has(id) or id == row.id())
     }
   }
 
   claim every source: TrashMap<K, V> {
     if (old self).has_whole_trees_of(source) and source.has_parcel_row(row) {
-      if not (old @trash.parcels).has(ParcelId { number: row.0 }) {
-        succeeds and @has_whole_trees_of(source)
-      }
+      if not (old @trash.parcels).has(row.id()) { succeeds and @has_whole_trees_of(source) }
     }
   }
 
@@ -178,32 +175,34 @@ fn Loader.add_parcel(edit self, row: ParcelRow) fails BadSave {
   top = @start_parcel(row)
   prove every source: TrashMap<K, V> {
     if before.has_whole_trees_of(source) and source.has_parcel_row(row) {
-      @is_ready_for(source, top, row.4)
+      @is_ready_for(source, top, row.under_top())
     }
   }
 
-  @add_under(top, row.4)
+  @add_under(top, row.under_top())
 }
 
 // Adds a parcel with just its top entry, and returns that.
 fn Loader.start_parcel(edit self, row: ParcelRow) -> EntryId fails BadSave {
-  spec added = ParcelId { number: row.0 }
+  claim if succeeds {
+    @has_started(old self, row.id(), result, row.under_top().size + 1)
+  }
 
-  claim if succeeds { @has_started(old self, added, result, row.4.size + 1) }
   claim every source: TrashMap<K, V> {
     if (old self).has_whole_trees_of(source) and source.has_parcel_row(row) {
-      (old @trash.parcels).has(added) or (succeeds and @has_some_of(source))
+      (old @trash.parcels).has(row.id()) or (succeeds and @has_some_of(source))
     }
   }
 
-  (number, micros, weight, top_row, rows) = row
-  id = ParcelId { number }
-  if not (1 <= number < @trash.next_number) { fail :broken_rule(:parcel_not_issued(id)) }
+  id = row.id()
+  if not (1 <= id.number < @trash.next_number) { fail :broken_rule(:parcel_not_issued(id)) }
   if @trash.parcels.has(id) { fail :broken_rule(:parcel_repeated(id)) }
-  removed_at = Moment.checked_from_micros(micros) else fail :broken_rule(:time_out_of_range(id))
+  removed_at =
+    Moment.checked_from_micros(row.micros()) else fail :broken_rule(:time_out_of_range(id))
 
   // Each entry weighs a Size. Allowing more would let the trash's total overflow.
-  size = rows.size + 1
+  size = row.under_top().size + 1
+  weight = row.weight()
   if not (0 <= weight <= i128(size) * max_entry_weight) {
     fail :broken_rule(:weight_out_of_range(id))
   }
@@ -215,7 +214,8 @@ fn Loader.start_parcel(edit self, row: ParcelRow) -> EntryId fails BadSave {
   }
 
   // The old parent may have been purged, so it needn't be in the save.
-  (top, origin, value) = @read_entry(top_row)
+  top = row.top().id()
+  (origin, value) = @read_entry(row.top())
   if not (0 <= origin.parent.number < @forest.next_number) {
     fail :broken_rule(:old_parent_not_issued(id))
   }
@@ -238,30 +238,30 @@ fn Loader.start_parcel(edit self, row: ParcelRow) -> EntryId fails BadSave {
   top
 }
 
-// Reads an entry, and checks that it can have its id.
-fn Loader.read_entry(self, row: EntryRow) -> (EntryId, Place<K>, V) fails BadSave {
-  claim if succeeds { result.0.number == row.0 and result.1.parent.number == row.1 }
+// Reads an entry's place and value, and checks that it can have its id.
+fn Loader.read_entry(self, row: EntryRow) -> (Place<K>, V) fails BadSave {
+  spec is_id_free = 0 < row.id().number < @forest.next_number and not @forest.holds(row.id())
+
   claim if succeeds {
-    0 < row.0 < @forest.next_number and not @forest.holds(result.0)
+    is_id_free and result is (place, _) and place.parent == row.parent()
   }
 
   claim every key: K {
     every value: V {
-      if reads_back<K, V>() and encoding(key) == row.2 and encoding(value) == row.3 {
-        if 0 < row.0 < @forest.next_number and not @forest.holds(EntryId { number: row.0 }) {
-          succeeds and result.1.key == key and identical(result.2, value)
+      if encoding(key) == row.key_bytes() and encoding(value) == row.value_bytes() {
+        if reads_back<K, V>() and is_id_free {
+          succeeds and result is (place, found) and place.key == key and identical(found, value)
         }
       }
     }
   }
 
-  (number, parent, key_bytes, value_bytes) = row
-  id = EntryId { number }
-  if not (1 <= number < @forest.next_number) { fail :broken_rule(:entry_not_issued(id)) }
+  id = row.id()
+  if not (1 <= id.number < @forest.next_number) { fail :broken_rule(:entry_not_issued(id)) }
   if @forest.holds(id) { fail :broken_rule(:entry_repeated(id)) }
-  key = bytes.try_decode<K>(key_bytes) else fail :wrong_type(id)
-  value = bytes.try_decode<V>(value_bytes) else fail :wrong_type(id)
-  (id, Place { parent: EntryId { number: parent }, key }, value)
+  key = bytes.try_decode<K>(row.key_bytes()) else fail :wrong_type(id)
+  value = bytes.try_decode<V>(row.value_bytes()) else fail :wrong_type(id)
+  (Place { parent: row.parent(), key }, value)
 }
 
 // A parcel's old parent was live when the parcel was made, so it can only be in a later one.

@@ -43,21 +43,20 @@ spec fn TrashMap.is_written_as<K: Savable, V: Savable>(self, body: Body) -> Bool
     and @has_ids_to_spare()
     and @has_rows_under(root, live)
     and (every row in parcels { @has_parcel_row(row) })
-    and parcels.all_distinct(row => row.0)
+    and parcels.all_distinct(row => row.id())
     and every id, _ in @trash.parcels {
-      any row in parcels { row.0 == id.number }
+      any row in parcels { row.id() == id }
     }
 }
 
 spec fn TrashMap.has_parcel_row<K: Savable, V: Savable>(self, row: ParcelRow) -> Bool {
-  (number, micros, weight, top, rows) = row
-  @parcel(ParcelId { number }) is some(parcel)
-    and micros == parcel.removed_at.micros()
-    and weight == parcel.weight
-    and rows.size + 1 == parcel.size
-    and top.0 == parcel.top.number
-    and @has_entry_row(top, parcel.origin)
-    and @has_rows_under(parcel.top, rows)
+  @parcel(row.id()) is some(parcel)
+    and row.micros() == parcel.removed_at.micros()
+    and row.weight() == parcel.weight
+    and row.under_top().size + 1 == parcel.size
+    and row.top().id() == parcel.top
+    and @has_entry_row(row.top(), parcel.origin)
+    and @has_rows_under(parcel.top, row.under_top())
 }
 
 // Whether these are all the entries under the top of a tree, each once and after its parent.
@@ -70,19 +69,19 @@ spec fn TrashMap.has_rows_under<K: Savable, V: Savable>(
 
   @forest.tree_size(top) == rows.size + 1
     and (every row in rows { @has_row_in(top, row) })
-    and rows.all_distinct(row => row.0)
+    and rows.all_distinct(row => row.id())
     and (every at, row in rows {
-      row.1 == top.number or any earlier in 0..at { rows[earlier].0 == row.1 }
+      row.parent() == top or any earlier in 0..at { rows[earlier].id() == row.parent() }
     })
     and every id: EntryId {
       if @forest.top_of(id) == top and id != top {
-        any row in rows { row.0 == id.number }
+        any row in rows { row.id() == id }
       }
     }
 }
 
 spec fn TrashMap.has_row_in<K: Savable, V: Savable>(self, top: EntryId, row: EntryRow) -> Bool {
-  id = EntryId { number: row.0 }
+  id = row.id()
   @forest.top_of(id) == top and @forest.place_of(id) is some(place) and @has_entry_row(row, place)
 }
 
@@ -92,10 +91,10 @@ spec fn TrashMap.has_entry_row<K: Savable, V: Savable>(
   row: EntryRow,
   place: Place<K>,
 ) -> Bool {
-  row.1 == place.parent.number
-    and encoding(place.key) == row.2
-    and @value_of(EntryId { number: row.0 }) is some(value)
-    and encoding(value) == row.3
+  row.parent() == place.parent
+    and encoding(place.key) == row.key_bytes()
+    and @value_of(row.id()) is some(value)
+    and encoding(value) == row.value_bytes()
 }
 
 // Whether all that has been loaded so far is just as it is in the map that was saved.

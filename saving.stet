@@ -61,11 +61,12 @@ fn TrashMap.check_loads<K: Savable, V: Savable>(saved: [u8]) fails CannotSave {
 fn TrashMap.parcel_row<K: Savable, V: Savable>(self, parcel: Parcel<K>) -> ParcelRow
     fails CannotSave {
   proved require @parcel(parcel.id) == parcel
-  claim if succeeds { result.0 == parcel.id.number and @has_parcel_row(result) }
+  claim if succeeds { result.id() == parcel.id and @has_parcel_row(result) }
   claim succeeds or fails :too_deep(_)
 
   top = @entry_row(parcel.top, parcel.origin)
-  (parcel.id.number, parcel.removed_at.micros(), parcel.weight, top, @rows_under(parcel.top))
+  under_top = @rows_under(parcel.top)
+  ParcelRow((parcel.id.number, parcel.removed_at.micros(), parcel.weight, top, under_top))
 }
 
 // Lists the entries under the top of a tree, with each parent before its children. Loading adds
@@ -84,12 +85,12 @@ fn TrashMap.rows_under<K: Savable, V: Savable>(self, top: EntryId) -> List<Entry
 fn TrashMap.entry_row<K: Savable, V: Savable>(self, id: EntryId, place: Place<K>) -> EntryRow
     fails CannotSave {
   proved require @values.has(id)
-  claim if succeeds { result.0 == id.number and @has_entry_row(result, place) }
+  claim if succeeds { result.id() == id and @has_entry_row(result, place) }
   claim succeeds or fails :too_deep(_)
 
   key = encoding(place.key) else fail :too_deep(id)
   value = encoding(@values[id]) else fail :too_deep(id)
-  (id.number, place.parent.number, key, value)
+  EntryRow((id.number, place.parent.number, key, value))
 }
 
 // Returns none if it nests too deeply. `bytes.encode` wouldn't take a type that contains itself.
