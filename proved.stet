@@ -9,7 +9,9 @@ import ./trashmap { EntryId, IfKeyTaken, IfParentGone, ParcelId, TrashMap, numbe
 
 pub type Notes = TrashMap<Text, Text>
 
-// Every way in which a caller can change a map.
+// Every way in which a caller can change a map. To a caller, `:restore_numbered` is a plain
+// `:restore`. It's here because the proofs only follow the code of a renaming function that
+// something stores, and nothing else in the package stores `numbered`.
 pub type Change =
   | insert(EntryId, Text, Text)
   | set_value(EntryId, Text)
@@ -27,9 +29,7 @@ fn apply(edit notes: Notes, change: Change) {
   claim every id: ParcelId {
     if (old notes).parcel(id) is not none {
       if notes.parcel(id) is none {
-        is_aimed_at(change, id)
-          or is_bulk_purge(change)
-          or (change is :restore_with_parents(asked) and (old notes).parcels_needed(asked).has(id))
+        may_take(old notes, change, id)
       } else {
         keeps_whole_parcel(notes, old notes, id)
       }
@@ -54,23 +54,21 @@ fn apply(edit notes: Notes, change: Change) {
 fn apply_sparing(edit notes: Notes, change: Change, spared: ParcelId) {
   claim if (old notes).parcel(spared) is not none { keeps_whole_parcel(notes, old notes, spared) }
 
-  if is_bulk_purge(change) or change is :restore_with_parents(_) {
-    var changed = copy notes
-    apply(edit changed, change)
-    if changed.parcel(spared) is not none { notes = changed }
-  } else if not is_aimed_at(change, spared) {
-    apply(edit notes, change)
-  }
+  var changed = copy notes
+  apply(edit changed, change)
+  if changed.parcel(spared) is not none { notes = changed }
 }
 
-fn is_aimed_at(change: Change, parcel: ParcelId) -> Bool {
+// Whether a change is allowed to take a parcel out of the trash. The purges by age and by weight
+// claim for themselves which ones they take.
+spec fn may_take(notes: Notes, change: Change, parcel: ParcelId) -> Bool {
   match change {
+    :insert(_, _, _) | :set_value(_, _) | :remove(_, _) => false
     :restore(id, _, _) | :restore_numbered(id) | :restore_to(id, _, _) | :purge(id) => id == parcel
-    else => false
+    :restore_with_parents(id) => notes.parcels_needed(id).has(parcel)
+    :purge_older_than(_, _) | :purge_to_weight(_) => true
   }
 }
-
-fn is_bulk_purge(change: Change) -> Bool { change is :purge_older_than(_, _) | :purge_to_weight(_) }
 
 // Whether a parcel has just the entries that it had, with the same values and nesting.
 spec fn keeps_whole_parcel(notes: Notes, before: Notes, parcel: ParcelId) -> Bool {

@@ -37,7 +37,8 @@ pub fn TrashMap.restore(
     }
   }
 
-  // A parcel only ends up somewhere else if it has to, and the caller asked for that.
+  // A parcel only ends up somewhere else if it has to, and the caller asked for that. These two
+  // claims say so without `asked_place`, to catch a mistake that it and the code both make.
   claim if (old self).parcel(id)?.origin is some(origin) {
     if (old self).is_free(origin.parent, origin.key) {
       succeeds and @is_at(result, origin.parent, origin.key)
