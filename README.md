@@ -1,7 +1,8 @@
 # trashmap
-A Stet package: a map of nested entries, with a trash bin. Keys are unique within a parent. Removing an entry moves it and everything under it to the trash as one *parcel*, which can be restored later, even after its key has been reused or its parent has been removed too.
+This Stet package is a map of nested entries with a trash bin, for programs whose users expect to get back what they deleted. Keys are unique within a parent. Removing an entry moves it and everything under it to the trash as one *parcel*. You can restore that later, even after its key has been reused or its parent has been removed too.
 
-Add it to a program with `stet add PATH/TO/THIS/FOLDER me/trashmap`, and then:
+## Removing and restoring
+Add the package to your program with `stet add PATH/TO/THIS/FOLDER me/trashmap`. This program removes a folder, reuses its name, and then gets the old one back:
 
 ```stet
 import me/trashmap { TrashMap, numbered, root }
@@ -21,10 +22,23 @@ fn main() {
 }
 ```
 
-demo/main.stet is a longer example. The package does no input or output, so you pass it the time, and you store its saves.
+The package does no input or output, so you pass it the time, and you store its saves. demo/main.stet is a longer example.
+
+## What's proved, and what's only tested
+These rules are proved for maps from Text to Text or from Int to Size. For other types, the same code runs, but they aren't proved.
+- A trashed entry never shows up in a lookup, and never blocks an insert or an ordinary restore.
+- A restore brings back exactly what was removed together, and never overwrites a live entry. If it's refused, nothing changes.
+- A purge takes whole parcels, and only those that you asked for.
+- A map never gives out an id twice.
+
+These two are proved for any types that can be saved, including your own.
+- If `save` gives you bytes, `load` accepts them. That's because `save` checks it on every call.
+- If your keys and values read back as they were written, the loaded map has the same entries and parcels.
+
+The time that calls take is only tested. So are the bytes of a save, and the reasons that are given when a save or a load fails. [The proofs in full](#the-proofs-in-full) and [the tests](#the-tests) are described at the end.
 
 ## Live entries
-An entry has an `EntryId`, which it keeps through the trash and back, and which its map never gives out again. Ids are plain numbers with no tag, so use an entry's or a parcel's id only with its own map. Another map takes it for one of its own, and its `purge` could destroy the wrong parcel. `root` is the parent of the top-level entries, and has no key or value.
+An entry keeps its `EntryId` through the trash and back. `root` is the parent of the top-level entries, and has no key or value. Ids are plain numbers, so use each only with its own map. Another map would take it for one of its own, and could purge the wrong parcel.
 
 | Call | What it does |
 |-|-|
@@ -32,8 +46,8 @@ An entry has an `EntryId`, which it keeps through the trash and back, and which 
 | `insert(parent, key, value)` | Adds an entry and returns its id. It's refused if the key is taken or the parent isn't live. |
 | `get(id)` | Returns the value, which you can change in place. |
 | `find(parent, key)`, `find_path(keys)` | Return an entry's id. |
-| `has(id)`, `place_of(id)`, `path_of(id)` | Say whether it's live, its parent and key, and its keys from the root. |
-| `children(parent)`, `size` | The ids under a parent, in no particular order, and the number of live entries. |
+| `has(id)`, `place_of(id)`, `path_of(id)` | Return whether an entry is live, its parent and key, and its keys from the root. |
+| `children(parent)`, `size` | Give the ids under a parent, in no particular order, and the number of live entries. |
 | `obstacle(parent, key)` | Says why an insert or a restore there would be refused, if it would. |
 
 ## The trash
@@ -41,14 +55,17 @@ An entry has an `EntryId`, which it keeps through the trash and back, and which 
 |-|-|
 | `remove(id, now)` | Moves a live entry and its live descendants to the trash, and returns the `ParcelId`. |
 | `parcels()`, `parcel(id)` | Describe the parcels, oldest first, or one of them: its origin, time, size and weight. |
-| `contents(parcel)`, `parcel_of(entry)`, `trash_weight()` | What's in a parcel, which parcel an entry is in, and what they all weigh. |
-| `restore(parcel, if_parent_gone, if_key_taken)` | Puts a parcel back. See below. |
+| `contents(parcel)`, `parcel_of(entry)`, `trash_weight()` | Say what's in a parcel, which parcel an entry is in, and what all the parcels weigh. |
+| `restore(parcel, if_parent_gone, if_key_taken)` | Puts a parcel back, and returns its top entry. |
 | `restore_to(parcel, parent, key)` | Restores it to a place of your choice. |
-| `restore_with_parents(parcel)` | Puts a parcel back where it was, after any parcels that its parents are in. See below. |
+| `restore_with_parents(parcel)` | Puts a parcel back where it was, after any parcels that its parents are in. |
 | `purge(parcel)` | Takes one parcel out for good. Each purge hands back the values that it took, oldest parcel first. |
 | `purge_older_than(age, now)` | Purges the parcels that were removed more than `age` ago. |
 | `purge_to_weight(limit)` | Purges each parcel that weighs more than `limit` by itself, and then the oldest of the others until the rest weigh at most `limit`. That's a `Size`, so it panics below 0 or above 2^56. |
 
+A refused call changes nothing, and fails with a `Refusal`: `:key_taken(holder)`, `:parent_in_trash(parcel)`, `:no_such_parent` or `:no_such_parcel`. A refused `insert` doesn't hand its value back, so ask `obstacle` first if that can't be copied.
+
+### When the old place isn't free
 `restore` settles the parent first, and then checks the key under that parent.
 
 | Option | Choices |
@@ -58,11 +75,12 @@ An entry has an `EntryId`, which it keeps through the trash and back, and which 
 
 `:rename_by` calls a named function with the key and 1, 2, 3 and so on, until it gives a free key. `numbered` does that for Text. If your choice doesn't lead to a free place either, the restore is refused.
 
-`restore_with_parents` is for a file whose folder was deleted after it. If the parcel's parent is in the trash, it restores the parcel that holds that parent first, and so on up. Each comes back whole, to the parent and key that it was removed from, and other parcels stay in the trash, even those from the same folders. It returns the top entry of each parcel that it restored, outermost first, so yours is last. It has no options, so use `restore` to rename or relocate.
+### When the parent is in the trash
+`restore_with_parents` is for a file whose folder was deleted after it. It first restores the parcel that holds the parent, and so on up. Each comes back whole, to the place that it was removed from, and other parcels stay in the trash. It returns their top entries, outermost first, so yours is last.
 
-It restores all of those parcels or none. It's refused if yours isn't in the trash, a parent has been purged or a key is taken, and names the outermost thing in the way. A key also counts as taken by an entry that would come back with the parent, as when a file was replaced before its folder was deleted. Then the `holder` in `:key_taken` is still in the trash, and `parcel_of(holder)` says where.
+It restores all of those parcels or none, and never renames or relocates. It's refused if yours isn't in the trash, a parent has been purged or a key is taken, and names the outermost thing in the way. An entry that would come back with the parent also takes a key, as when a file was replaced before its folder was deleted. That `holder` is still in the trash, and `parcel_of(holder)` says where.
 
-To keep both files, restore those parcels yourself, outermost first, and let each take another key if its own is taken. That works wherever the clashes are, however many there are. With `numbered`, it's only refused if your parcel isn't in the trash or a parent has been purged, and then nothing has changed.
+To keep both files, wherever the clashes are, restore those parcels yourself as below. That's only refused if your parcel isn't in the trash or a parent has been purged, and then nothing has changed.
 
 ```stet
 import me/trashmap { EntryId, ParcelId, TrashMap, numbered, root }
@@ -98,17 +116,10 @@ fn main() {
 }
 ```
 
-A refused call changes nothing, and fails with a `Refusal`: `:key_taken(holder)`, `:parent_in_trash(parcel)`, `:no_such_parent` or `:no_such_parcel`. A refused `insert` doesn't hand its value back, so ask `obstacle` first if that can't be copied.
-
-`insert`, `get` and `find` take constant time on average. A removal, a restore or a purge takes time in proportion to the parcel's size, plus the logarithm of the number of parcels, so you can purge after every removal. `restore_with_parents` takes about as long as restoring its parcels one by one. `:rename_by` adds a try for each key that's taken, so restoring n parcels with one key takes about n²/2 tries. Nesting can be any depth.
-
 ## Saving and loading
-| Call | What it does |
-|-|-|
-| `save()` | Returns the whole map, with its trash, as bytes. It fails if `load` would refuse them. |
-| `TrashMap<K, V>.load(saved, weigh)` | Makes a map from those bytes, in any later run. Entries and parcels keep their ids, and new ones get the ids that they'd have got. `weigh` is only for later removals: old parcels keep their weights. |
+`save()` returns the whole map, with its trash, as bytes. `TrashMap<K, V>.load(saved, weigh)` makes a map from them in any later run. Entries and parcels keep their ids, and new ones get the ids that they'd have got.
 
-A save doesn't hold your weighing function, so every load has to be given one, or the program doesn't build. Pass the one that you gave to `new`. If you gave none, import `one_each`, which weighs a value of any type as 1.
+A save doesn't hold your weighing function, so give `load` the one that you gave to `new`, or `one_each` if you gave none. It's only for later removals, since old parcels keep their weights.
 
 This program keeps its map in a file. It only starts afresh if there's no file, and stops without touching one that's refused.
 
@@ -154,7 +165,8 @@ Before you release it, run `stet needs src/main.stet --fix` to let it use that f
 
 Text and numbers can be saved as they are, as keys or as values. A type of your own needs a line for `Bytes`, or a `StandIn` that says what to write for it (`stet doc BYTES`). A map of other types can do everything but save and load.
 
-`save` reads its own bytes back before it hands them to you, so it takes about as long as writing and loading them, and needs room for a second copy of the map. It weighs nothing. If they wouldn't load, it fails with a `CannotSave`, and changes nothing:
+### When a save or a load fails
+`save` reads its own bytes back first. If they wouldn't load, it fails with a `CannotSave`, and changes nothing.
 
 | Reason | What it means |
 |-|-|
@@ -172,16 +184,22 @@ A bad save is refused whole. `load` then fails with a `BadSave`, which you can m
 | `:not_a_save` | It's something else, or it was cut short, or it has bytes after its end. |
 | `:later_version(number)` | It's in a later version of the form. |
 | `:wrong_type(entry)` | That entry's key or value doesn't read as your type. |
-| `:broken_rule(flaw)` | It describes a map that would break a rule. The `Flaw` says which, and holds the id of the entry or parcel. They're listed under "The form". |
+| `:broken_rule(flaw)` | It describes a map that would break a rule. The `Flaw` says which, and holds the id of the entry or parcel. They're listed under "The form of a save". |
 
-Saving and loading take time about in proportion to the map's size, at any depth. They have these limits:
-- **Some damage goes unnoticed.** A save has no checksum, so if a changed byte leaves a sound map, such as one with another letter in a value, that map is loaded. Nor does it name its types, so a number can be read as another kind of number.
+### Limits of a save
+- **Some damage goes unnoticed.** A save has no checksum, so if a changed byte leaves a sound map, that map is loaded.
+- **A key or a value may load as another type,** since a save doesn't name its types. The whole number 3 loads as 0.03 in a map of decimals with two places, and the text "hi" loads as [104, 105] in a map of lists of whole numbers.
 - **A loaded map knows nothing of what happened after its save.** So it can give out again an id that was given after that. If you keep ids elsewhere, save the map before you store them.
 - **What your types leave out is lost.** A field with `skip`, or whatever a `StandIn` drops, doesn't come back. That doesn't stop a save, so long as the map would load.
 - **Your own conversion code may panic,** in saving or in loading. That's a `StandIn`, a `read`, an `upgrade` or a function that a `where` calls. Saving runs the code that reads, as well as the code that writes.
 - **A very wide type that contains itself may run out of stack,** in saving or in loading. `stet check` warns of such a type (deep-input).
 
-### The form
+## What calls cost
+`insert`, `get` and `find` take constant time on average. A removal, a restore or a purge takes time in proportion to the parcel's size, plus the logarithm of the number of parcels, so you can purge after every removal. `restore_with_parents` takes about as long as restoring its parcels one by one. `:rename_by` adds a try for each key that's taken, so restoring n parcels with one key takes about n²/2 tries.
+
+Saving and loading take time about in proportion to the map's size. `save` takes about as long as writing and then loading, and needs room for a second copy of the map. Entries can nest to any depth.
+
+## The form of a save
 A save begins with the eight letters `trashmap`, a zero byte, and a byte for its version, which is 1. Every later version will begin in the same way. The rest is one list:
 
 | Part | It's a list of |
@@ -231,62 +249,32 @@ A save in that form loads if it keeps these rules. Parcels can be in any order.
 | The id of a parcel's old parent is at least 0, and less than the next entry's. That entry needn't be in the save. | `:old_parent_not_issued` |
 | If that parent is in a parcel, it's one with a higher id, since it was removed later. | `:old_parent_not_live` |
 
-## What's proved
-**Lookups**
-- No lookup shows a trashed entry, and an insert or a restore is only refused for its key if a live entry has that key. For `restore_with_parents`, see below.
-- `find`, `find_path` and `children` find just the live entries that have that key, path or parent, and `children` lists each once.
-- `path_of` gives the keys that lead to a live entry, so `find_path` finds it again by them.
-- `parcels` lists each parcel once, oldest first.
-- `contents` shows just a parcel's entries, each once and after its parent, with the value and place that it had when it was removed.
+## The proofs in full
+The proofs are for maps from Text to Text or from Int to Size, unless they say otherwise. Those of `path_of` and `contents` are only for Int keys. Those of `children`, and of a series of calls (in proved.stet), are only for Text keys.
 
-**Removing**
-- A removal puts the entry and exactly its live descendants in a new parcel. Other entries and parcels stay as they were.
-- The parcel's size is the number of those entries. Its weight is the sum of what your weighing function gives for their values.
-- They're weighed before anything is changed, so a panic in your function can't leave half a removal.
-
-**Restoring**
-- An ordinary restore brings back exactly one parcel's entries, with their values and nesting. Earlier deletions stay in the trash.
-- A parcel goes back where it was whenever that place is free. Otherwise it goes to the parent and key that your options ask for, and it's refused just when that place isn't free.
-- `:rename_by` takes the first free key that its function gives, and only gives up if the function repeats itself. `numbered` never does.
-- A refused insert or restore changes nothing, and its `Refusal` gives the true reason.
-- A removed entry can be restored to any free place, after any changes that don't restore or purge its own parcel. Those include purges by age and by weight, and values that are changed in place. It comes back with the same entries, values and nesting.
-
-**Restoring with parents**
-- When it succeeds, your parcel's top entry is live, under the parent and key that it was removed from.
-- It restores just your parcel, the one that its parent is in, and so on up. Each comes back whole, to its own parent and key, and it returns their top entries, outermost first. Other entries and parcels stay as they were.
-- No other parcel comes back unless it has to: your parcel's parent ends up at or under the top entry of each one.
-- It's refused just when your parcel isn't in the trash, or one of those parcels can't go back: its parent no longer exists, or has another child with its key. That child counts even if it's in the trash with the parent.
-- A refusal changes nothing, and gives the true reason for the outermost parcel that can't go back.
-
-**Purging**
-- A purge takes whole parcels, and leaves the rest as they were. By age, it takes exactly those that are too old.
-- By weight, it takes each parcel that's over the limit by itself, and then the oldest of the others, and stops as soon as the rest fit. The trash then weighs no more than the limit.
-- A parcel that's too heavy to stay never costs another: the same parcels are left as if it hadn't been in the trash.
-- A purge hands back each parcel that it took, oldest first, with each of its values once.
-
-**Saving and loading**
-- If `save` gives you bytes, a `load` with the same types accepts them, whatever those types and your weighing function are. That's because `save` checks it on every call.
-- If your keys and values read back as they were written, as text does, that check never fails: whatever you've done to the map, saving only fails with `:too_deep` or `:out_of_ids`. The loaded map then has the same entries, with their ids, places and values, the same parcels, the same size and trash weight, and the same next ids. It has the weighing function that you gave to `load`.
-- An id that was given out before a save isn't given out after its load, whatever changes follow, even if its entry or parcel is long gone.
-- Whatever bytes a map was loaded from, all the other proofs hold for it. Its size and its parcels' sizes are true counts of their entries, and no two parcels are each waiting for the other to bring back a parent.
-
-**Every call**
-- Only a removal disturbs a live entry, and only a purge destroys a value, unless you change it yourself through `get`.
-- A map never gives out an entry's or a parcel's id twice, though one that's loaded from an older save can repeat ids from after that save. Once a parcel's parent has been purged, no later entry is taken for that parent.
-- `size` starts at 0. An insert adds 1, a removal takes off its parcel's size, a restore adds that back, and nothing else changes it.
-- Every call ends.
+- **Lookups** never show a trashed entry. `find`, `find_path` and `children` find just the live entries with that key, path or parent, each once, and `path_of` leads back to its entry. `parcels` lists each parcel once, oldest first. `contents` lists just a parcel's entries, each once and after its parent, as they were when they were removed.
+- **A removal** puts the entry and exactly its live descendants in a new parcel, whose size and weight are theirs, and leaves the rest as it was. They're weighed before anything changes, so a panic in your function can't leave half a removal.
+- **An ordinary restore** brings back exactly one parcel's entries, with their values and nesting. It goes to its old place if that's free, and otherwise where your options ask. `:rename_by` takes the first free key, and only gives up if its function repeats itself, which `numbered` never does.
+- **An insert or an ordinary restore is refused** just when its place isn't free or its parcel isn't in the trash, and only a live entry can be in the way of its key. That changes nothing, and gives the true reason.
+- **What was removed can be had back** whole, at any free place, after any series of changes that don't restore or purge its own parcel.
+- **A restore with parents** succeeds, returns and is refused just as "When the parent is in the trash" describes, and leaves the rest as it was. No other parcel comes back unless your parcel's parent ends up at or under its top entry.
+- **A purge** takes whole parcels, exactly those that "The trash" describes, and leaves the rest as they were. It hands them back oldest first, with each value once. After a purge by weight, the trash is within the limit, and the same parcels are left as if those that were too heavy hadn't been there.
+- **A save loads, for any types,** with any weighing function. That's because `save` checks it on every call.
+- **A reload is exact, for any types that read back as they were written,** as text does. Saving them only fails with `:too_deep` or `:out_of_ids`. The loaded map has the same entries, ids, places, values, parcels, size, trash weight and next ids, and the weighing function that you gave to `load`.
+- **A loaded map is sound,** whatever bytes it came from, so all the other proofs hold for it. Its size and its parcels' sizes are true counts, and no two parcels are each waiting for the other to bring back a parent.
+- **A map never gives out an id twice,** and one from before a save isn't given out after its load. So once a parcel's parent has been purged, no later entry is taken for that parent.
+- **Every call** ends. Only a removal disturbs a live entry, and only a purge destroys a value, unless you change it yourself through `get`. `size` starts at 0, and only changes by the entries that are inserted, removed or restored.
 
 ### Where the proofs stop
-- They're checked for maps from Text to Text and from Int to Size. `path_of` and `contents` are only checked with Int keys. `children`, and the rules about a series of calls (in proved.stet), are only checked with Text keys. The first two about saving are checked for any types.
-- It's only tested that a failed save gives a true reason and names an entry at fault, and that `save` doesn't fail with `:too_deep` for a map that it could have saved.
-- They use the weighing and renaming functions that are in this project, and suppose that those return. To have a rule proved for your own types and functions, claim it on a function of yours that calls the package.
-- They're about calls that return. A few assumptions about the package's own counts and indexes are checked at run time, and would panic if they were wrong.
+The proofs use the weighing and renaming functions that are in this project, and suppose that those return. To have a rule proved for your own types and functions, claim it on a function of yours that calls the package.
 
-## What's only tested
-That a loaded map answers every series of calls as the saved one would have is tested, by reloading in the model's histories. So is that a second save has the same bytes, that saving and loading weigh nothing, and that the form is as described above. Each reason for refusing a save is tested by examples, and one save is cut at every byte, and has every byte changed to every other. The reasons why saving fails are tested over random histories, with keys and values that don't read back.
+They're about calls that return. A few assumptions about the package's own counts and indexes are checked at run time, and would panic if they were wrong. So a program can use the package under `must only panic explicitly` and `must terminate`, but not under `must not panic`.
 
-Examples test how `numbered` spells a key, the defaults (a new map's entries weigh 1, and a restore refuses) and the words of a `Refusal`, a `CannotSave` and a `BadSave`. The package is also compared with a plain model over random histories. The example that keeps both files is tested as it's shown, with clashes at random levels.
-
-No costs are proved. test/large.stet runs a million entries: deep, wide, in separate parcels, with a purge after each removal, too heavy to stay, in the way of a `:rename_by`, and in a chain of parcels that one call restores. It also reloads a million entries in a chain, under one parent, in separate parcels and in one parcel.
-
-Scripts in test/ add the package to a new program. They release the examples above, and a program that calls every method under `must only panic explicitly` and `must terminate`, and they check that a load with no weighing function doesn't build. A program can't use the package under `must not panic`, because of its checks at run time.
+## The tests
+The package is compared with a plain model over random histories, which include reloads. These things are only tested:
+- A loaded map answers every series of calls as the saved one would have, and saves as the same bytes. Saving and loading weigh nothing, and the form is as described above.
+- A failed save gives a true reason and names an entry at fault, and a map that could be saved doesn't fail as `:too_deep`. That's tried over random histories, with keys and values that don't read back.
+- A refused load gives a true reason. Each has examples, and one save is cut at every byte, and has every byte changed to every other.
+- `numbered` spells a key as shown, the defaults are as described, and each failure prints the right words.
+- Calls cost what's said above. test/large.stet runs maps of a million entries, in deep, wide and other awkward shapes, and reloads them.
+- The examples on this page run as shown, and the one that keeps both files works with clashes at random levels. Scripts in test/ release them in a new program. They also release one that calls every method, and check that a load with no weighing function doesn't build.
